@@ -1,0 +1,85 @@
+// How disks slide and shoulder one another. Nothing here knows what a disk is worth, so no slip in
+// the physics can make or lose money.
+//
+// x runs from the left rail to the right one, and y from the wall's home toward the player.
+
+pub const width = 440.0
+
+// A push travels along a chain of disks in several passes within each tick.
+const passes = 10
+
+// Disks that overlap by less than this are just touching.
+const slack = 0.05
+
+// A disk keeps this share of its speed from one tick to the next.
+const glide = 0.6
+
+// Friction holds a disk that would move less than this in a tick.
+const grip = 0.02
+
+// `dx` and `dy` are how far the disk moved in the last tick. `turn` is in radians.
+pub data Disk { x: F64, y: F64, radius: F64, dx: F64 = 0.0, dy: F64 = 0.0, turn: F64 = 0.0 }
+
+// Returns the disks one tick later, with the wall's face at `wall`.
+pub fn slide(disks: [Disk], wall: F64) -> List<Disk> {
+  claim result.size == disks.size
+
+  var moved = disks.map(coast)
+  pairs = neighbors(moved)
+  for _ in 0..passes {
+    for (a, b) in pairs { separate(edit moved, a, b) }
+    for edit disk in moved { disk.confine(wall) }
+  }
+
+  List.filled_by(disks.size, i => with_friction(disks[i], moved[i]))
+}
+
+fn coast(disk: Disk) -> Disk {
+  Disk { ..disk, x: disk.x + disk.dx * glide, y: disk.y + disk.dy * glide }
+}
+
+// The pairs of disks that are near enough to meet within this tick.
+fn neighbors(disks: [Disk]) -> List<(Size, Size)> {
+  var pairs = List<(Size, Size)>()
+  for b in 0..disks.size {
+    for a in 0..b {
+      (x, y) = (disks[b].x - disks[a].x, disks[b].y - disks[a].y)
+      reach = disks[a].radius + disks[b].radius + 8.0
+      if x * x + y * y < reach * reach { pairs.push((a, b)) }
+    }
+  }
+
+  // The newest disks are nearest the wall, so this order carries a push furthest in a pass.
+  pairs.reverse()
+  pairs
+}
+
+// Moves two disks apart until they only touch. The smaller one gives way more.
+fn separate(edit disks: [Disk], a: Size, b: Size) {
+  (x, y) = (disks[b].x - disks[a].x, disks[b].y - disks[a].y)
+  distance = (x * x + y * y).sqrt()
+  reach = disks[a].radius + disks[b].radius
+  overlap = reach - distance
+  if overlap < slack { return }
+
+  // Disks with the same center have no line between them, so they part along the shelf.
+  (along_x, along_y) = if distance > 0.0 { (x / distance, y / distance) } else { (0.0, -1.0) }
+  share = overlap * disks[b].radius / reach
+  disks[a].x -= along_x * share
+  disks[a].y -= along_y * share
+  disks[b].x += along_x * (overlap - share)
+  disks[b].y += along_y * (overlap - share)
+}
+
+fn Disk.confine(edit self, wall: F64) {
+  @x = @x.clamp(@radius, width - @radius)
+  @y = max(@y, wall + @radius)
+}
+
+fn with_friction(before: Disk, after: Disk) -> Disk {
+  (dx, dy) = (after.x - before.x, after.y - before.y)
+  if dx * dx + dy * dy < grip * grip { return Disk { ..before, dx: 0.0, dy: 0.0 } }
+
+  // A disk that's shouldered sideways rolls a little against its neighbor.
+  Disk { ..after, dx, dy, turn: before.turn + 0.4 * dx / before.radius }
+}
