@@ -1,0 +1,114 @@
+// The shelf, with its coins, its moving wall and its edge.
+import ./coins { Coin }
+import ./physics { Disk, width }
+
+// The edge is this far from the wall's home.
+pub const edge = 330.0
+
+// The wall comes this far forward, which leaves room behind the pile for the largest coin.
+pub const reach = 80.0
+
+// A stroke is timed in ticks. The wall waits for the coin to land, goes out, and comes home.
+pub const landed_tick = 14
+const furthest_tick = 64
+const home_tick = 86
+
+// If coins were still creeping this long after the drop, a brake would stop them.
+pub const brake_tick = 240
+
+// A coin on the shelf. Its id lets a forecast say which coin it means.
+pub data Piece { id: Int, coin: Coin, disk: Disk }
+
+pub fn Piece.is_past_edge(self) -> Bool { @disk.y > edge }
+
+pub fn value(pieces: [Piece]) -> Int { pieces.sum(piece => piece.coin.cents) }
+
+// `stroke` counts the ticks since the last drop, and is none once everything has stopped.
+pub type Shelf {
+  pub readonly pieces: List<Piece> = [],
+  pub readonly stroke: Int? = none,
+  pub readonly next_id: Int = 0,
+}
+  claim if @stroke is some(tick) { 0 <= tick <= brake_tick }
+  // No coin whose center has passed the edge outlasts a tick.
+  claim if @stroke != 0 {
+    every piece in @pieces { not (piece.disk.y > edge) }
+  }
+
+pub fn Shelf.new() -> Shelf { Shelf {} }
+
+pub fn Shelf.cents(self) -> Int { value(@pieces) }
+
+pub fn Shelf.is_still(self) -> Bool { @stroke is none }
+
+// Where the wall's face is.
+pub fn Shelf.wall(self) -> F64 {
+  tick = @stroke else return 0.0
+  if tick <= landed_tick or tick >= home_tick { return 0.0 }
+  share = if tick <= furthest_tick {
+    F64(tick - landed_tick) / F64(furthest_tick - landed_tick)
+  } else {
+    F64(home_tick - tick) / F64(home_tick - furthest_tick)
+  }
+
+  reach * share * share * (3.0 - 2.0 * share)
+}
+
+// Where a coin lands if the chute is at `aim`. The rails keep it from landing further out.
+pub fn landing(coin: Coin, aim: Int) -> (F64, F64) {
+  (F64(aim).clamp(coin.radius, width - coin.radius), reach / 2.0)
+}
+
+// Puts a coin on the shelf, and starts a stroke.
+pub fn Shelf.place(edit self, coin: Coin, at: (F64, F64)) {
+  claim @cents() == old @cents() + coin.cents
+  claim @stroke == 0
+
+  @pieces.push(Piece { id: @next_id, coin, disk: Disk { x: at.0, y: at.1, radius: coin.radius } })
+  @next_id += 1
+  @stroke = 0
+}
+
+// Moves everything on by one tick, and returns the coins that fell.
+pub fn Shelf.tick(edit self) -> List<Piece> {
+  claim @cents() + value(result) == old @cents()
+
+  // A coin falls only when its center has passed the edge.
+  claim every piece in result { piece.disk.y > edge }
+
+  // The shelf is still only after a whole tick in which no coin moved, and then it stays so.
+  claim if @is_still() { identical(@pieces, old @pieces) and result.is_empty() }
+  claim if old @is_still() { @is_still() }
+
+  // The wall is home by then. Until then the count goes up, so every stroke ends.
+  claim if old @stroke is some(before) {
+    if @is_still() { before >= home_tick } else { @stroke == before + 1 }
+  }
+
+  tick = @stroke else return []
+  moved = slid(@pieces, @wall())
+  if tick == brake_tick or (tick >= home_tick and moved == @pieces) {
+    @stroke = none
+    return []
+  }
+
+  @pieces = moved.filter(piece => not piece.is_past_edge())
+  @stroke = tick + 1
+  moved.filter(piece => piece.is_past_edge())
+}
+
+fn slid(pieces: [Piece], wall: F64) -> List<Piece> {
+  claim value(result) == value(pieces)
+
+  disks = physics.slide(pieces.map(piece => piece.disk), wall)
+  var moved = List<Piece>()
+  for i, piece in pieces { moved.push(Piece { ..piece, disk: disks[i] }) }
+  moved
+}
+
+// Runs the rest of the stroke at once, and returns the coins that fell.
+pub fn Shelf.finish_stroke(edit self) -> List<Piece> {
+  var fallen = List<Piece>()
+  while not @is_still() { fallen.append(@tick()) }
+  fallen
+}
