@@ -1,0 +1,67 @@
+// All the money that isn't on the shelf: the four trays, and the player's reserve.
+import ./coins { Coin, worth }
+
+// A customer who gets exact change hands this much back, if they were given that much.
+pub const usual_tip = 5
+
+// How one order went. `charge` came out of the reserve, and `tip` went into it.
+pub data Receipt { owed: Int, paid: Int, charge: Int, tip: Int }
+
+pub fn Receipt.excess(self) -> Int { @paid - @owed }
+pub fn Receipt.is_exact(self) -> Bool { @paid == @owed }
+pub fn Receipt.is_covered(self) -> Bool { @charge == @excess() }
+
+// `stock` has the coins left to drop, and `change` those that have fallen for this customer.
+// `paid_out` is what earlier customers kept, and `house` is what the reserve paid for excesses.
+pub type Books {
+  pub readonly stock: List<Coin>,
+  pub readonly change: List<Coin> = [],
+  pub readonly paid_out: Int = 0,
+  pub readonly house: Int = 0,
+  pub readonly reserve: Int,
+}
+  // The total is never kept up by a debt.
+  claim @paid_out >= 0 and @house >= 0 and @reserve >= 0
+
+pub fn Books.new(take stock: List<Coin>, reserve: Size) -> Books { Books { stock, reserve } }
+
+pub fn Books.cents(self) -> Int {
+  worth(@stock) + worth(@change) + @paid_out + @house + @reserve
+}
+
+// Takes a coin out of the stock. Returns false if there's none of that kind.
+pub fn Books.withdraw(edit self, coin: Coin) -> Bool {
+  claim result == old @stock.has(coin)
+  claim if result { @cents() == old @cents() - coin.cents } else { identical(self, old self) }
+  claim identical(self, Books { ..old self, stock: @stock })
+
+  at = @stock.find(coin) else return false
+  _ = @stock.remove(at)
+  true
+}
+
+pub fn Books.add_change(edit self, fallen: [Coin]) { @change.extend(fallen) }
+
+// Gives the customer all that has fallen, and pays the house back for any excess.
+pub fn Books.settle(edit self, owed: Int) -> Receipt {
+  proved require 0 < owed <= worth(@change)
+  claim @cents() == old @cents()
+  claim result.owed == owed and result.paid == worth(old @change)
+  claim @change.is_empty() and @stock == old @stock
+
+  // The excess comes out of the reserve, as far as that goes.
+  claim result.charge == min(result.paid - owed, old @reserve)
+  claim @reserve == old @reserve - result.charge + result.tip
+
+  // Exact change never costs the player anything, and an avalanche never pays.
+  claim if result.paid == owed { @reserve > old @reserve } else { result.tip == 0 }
+
+  paid = worth(@change)
+  charge = min(paid - owed, @reserve)
+  tip = if paid == owed { min(usual_tip, paid) } else { 0 }
+  @change.clear()
+  @paid_out += paid - tip
+  @house += charge
+  @reserve += tip - charge
+  Receipt { owed, paid, charge, tip }
+}
