@@ -25,7 +25,7 @@ pub type Books {
 
 pub fn Books.new(take stock: List<Coin>, reserve: Size) -> Books { Books { stock, reserve } }
 
-pub fn Books.cents(self) -> Int {
+pub spec fn Books.cents(self) -> Int {
   worth(@stock) + worth(@change) + @paid_out + @house + @reserve
 }
 

@@ -1,0 +1,119 @@
+// The rules of play, which join the shelf to the books.
+import ./books { Books, Receipt }
+import ./coins { Coin, worth }
+import ./shelf { Piece, Shelf, landing, value }
+
+pub const customer_count = 8
+
+pub type Owed = Int where it > 0
+
+pub type Ending = all_served | reserve_broken | out_of_coins
+
+// After an order is `settled`, its customer stays at the counter until the next one is called.
+pub type Phase = aiming | pushing | settled | over(Ending)
+
+pub type Game {
+  pub readonly shelf: Shelf,
+  pub readonly books: Books,
+  pub readonly owed: Owed,
+  pub readonly receipts: List<Receipt> = [],
+  pub readonly phase: Phase = :aiming,
+  opening_total: Int,
+}
+  // The total across the shelf, the trays and the reserve never changes.
+  claim @total() == @opening_total
+  // Nobody aims, and no order stands settled, while the shelf is moving.
+  claim (@phase == :pushing) == not @shelf.is_still()
+  // A customer who has their change is never kept waiting once it has stopped.
+  claim @phase == :pushing or worth(@books.change) < @owed
+  // Nobody gets change that fell for the customer before.
+  claim if @phase == :settled { @books.change.is_empty() }
+  // The player is never left to aim with no coin to drop.
+  claim if @phase is :aiming | :settled { not @books.stock.is_empty() }
+  claim @receipts.size < customer_count or (@receipts.size == customer_count and @phase is :over(_))
+
+pub spec fn Game.total(self) -> Int { value(@shelf.pieces) + @books.cents() }
+
+pub fn Game.new(take shelf: Shelf, take stock: List<Coin>, reserve: Size, owed: Owed) -> Game {
+  require shelf.is_still() and not stock.is_empty()
+
+  opening_total = shelf.cents() + worth(stock) + reserve
+  Game { shelf, books: Books(stock, reserve), owed, opening_total }
+}
+
+// Drops a coin from the stock, and starts the wall. Returns false if that isn't allowed now.
+pub fn Game.drop_coin(edit self, coin: Coin, aim: Int) -> Bool {
+  claim @total() == old @total()
+  claim result == (old @phase == :aiming and old @books.stock.has(coin))
+  claim if not result { identical(self, old self) }
+  claim @receipts == old @receipts and @books.reserve == old @books.reserve
+
+  if @phase != :aiming or not @books.withdraw(coin) { return false }
+  @shelf.place(coin, landing(coin, aim))
+  @phase = :pushing
+  true
+}
+
+// Moves the shelf on by one tick, and returns the coins that fell.
+pub fn Game.tick(edit self) -> List<Piece> {
+  claim @total() == old @total()
+  claim every piece in result { piece.disk.y > shelf.edge }
+
+  // Whatever falls is added to this customer's change, and only a still shelf settles an order.
+  spec change = worth(old @books.change) + value(result)
+  claim if @shelf.is_still() and change >= @owed {
+    @receipts.size == old @receipts.size + 1
+      and @receipts.last() is some(receipt)
+      and receipt.owed == old @owed
+      and receipt.paid == change
+      and @books.reserve == max(0, old @books.reserve - (change - @owed)) + receipt.tip
+  } else {
+    @receipts == old @receipts
+      and worth(@books.change) == change
+      and @books.reserve == old @books.reserve
+  }
+
+  if @phase != :pushing { return [] }
+  fallen = @shelf.tick()
+  @books.add_change(fallen.map(piece => piece.coin))
+  if not @shelf.is_still() { return fallen }
+
+  receipt = if worth(@books.change) >= @owed { some(@books.settle(@owed)) } else { none }
+  if receipt is some(settled) { @receipts.push(settled) }
+  @phase = phase_at_rest(receipt, @receipts.size, @books.stock.size)
+  fallen
+}
+
+fn phase_at_rest(receipt: Receipt?, served: Int, coins_left: Int) -> Phase {
+  if receipt is some(settled) and not settled.is_covered() { return :over(:reserve_broken) }
+  if served == customer_count { return :over(:all_served) }
+  if coins_left == 0 { return :over(:out_of_coins) }
+  if receipt is none { :aiming } else { :settled }
+}
+
+// Brings up the next customer. It does nothing unless the last one's order has been settled.
+pub fn Game.call_next(edit self, owed: Owed) {
+  claim if old @phase == :settled {
+    identical(self, Game { ..old self, owed, phase: :aiming })
+  } else {
+    identical(self, old self)
+  }
+
+  if @phase != :settled { return }
+  @owed = owed
+  @phase = :aiming
+}
+
+// The receipt of the customer at the counter, if their order has been settled.
+pub fn Game.receipt(self) -> Receipt? {
+  if @phase is :settled | :over(:all_served) | :over(:reserve_broken) {
+    @receipts.last()
+  } else {
+    none
+  }
+}
+
+// The place in the queue of the customer at the counter, from 0.
+pub fn Game.customer(self) -> Int {
+  if @receipt() is none { @receipts.size } else { @receipts.size - 1 }
+}
