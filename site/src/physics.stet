@@ -5,8 +5,9 @@
 
 pub const width = 440.0
 
-// A push travels along a chain of disks in several passes within each tick.
-const passes = 10
+// A push travels along a chain of disks in several passes within each tick. With too few, a tight
+// pile is left squeezed, and springs back when the wall withdraws.
+const most_passes = 40
 
 // Disks that overlap by less than this are just touching.
 const slack = 0.05
@@ -26,9 +27,14 @@ pub fn slide(disks: [Disk], wall: F64) -> List<Disk> {
 
   var moved = disks.map(coast)
   pairs = neighbors(moved)
-  for _ in 0..passes {
-    for (a, b) in pairs { separate(edit moved, a, b) }
+  for pass in 0..most_passes {
+    var is_squeezed = false
+    for (a, b) in pairs {
+      if separate(edit moved, a, b) { is_squeezed = true }
+    }
+
     for edit disk in moved { disk.confine(wall) }
+    if pass > 0 and not is_squeezed { break }
   }
 
   List.filled_by(disks.size, i => with_friction(disks[i], moved[i]))
@@ -55,12 +61,13 @@ fn neighbors(disks: [Disk]) -> List<(Size, Size)> {
 }
 
 // Moves two disks apart until they only touch. The smaller one gives way more.
-fn separate(edit disks: [Disk], a: Size, b: Size) {
+// Returns false if they didn't overlap.
+fn separate(edit disks: [Disk], a: Size, b: Size) -> Bool {
   (x, y) = (disks[b].x - disks[a].x, disks[b].y - disks[a].y)
   distance = (x * x + y * y).sqrt()
   reach = disks[a].radius + disks[b].radius
   overlap = reach - distance
-  if overlap < slack { return }
+  if overlap < slack { return false }
 
   // Disks with the same center have no line between them, so they part along the shelf.
   (along_x, along_y) = if distance > 0.0 { (x / distance, y / distance) } else { (0.0, -1.0) }
@@ -69,6 +76,7 @@ fn separate(edit disks: [Disk], a: Size, b: Size) {
   disks[a].y -= along_y * share
   disks[b].x += along_x * (overlap - share)
   disks[b].y += along_y * (overlap - share)
+  true
 }
 
 fn Disk.confine(edit self, wall: F64) {

@@ -1,0 +1,70 @@
+import ./shelf { brake_tick }
+
+// Counts the money afresh, with none of the game's own sums or tables.
+fn count_money(state: Game) -> Int {
+  var total = state.books.paid_out + state.books.house + state.books.reserve
+  for coin in state.shelf.pieces.map(piece => piece.coin) + state.books.stock + state.books.change {
+    total += [1, 5, 10, 25, 50][Int(coin)]
+  }
+
+  total
+}
+
+fn deepest_overlap(pieces: [Piece]) -> F64 {
+  var deepest = 0.0
+  for i, a in pieces {
+    for b in pieces[..i] {
+      distance = (a.disk.x - b.disk.x).hypot(a.disk.y - b.disk.y)
+      deepest = max(deepest, a.coin.radius + b.coin.radius - distance)
+    }
+  }
+
+  deepest
+}
+
+fn play_and_check(edit played: Shift, move: Move) {
+  total = count_money(played.game)
+  _ = played.play(move)
+  while played.game.phase == :pushing {
+    _ = played.tick()
+    expect count_money(played.game) == total
+    expect played.game.shelf.stroke != brake_tick
+  }
+
+  pieces = played.game.shelf.pieces
+  expect deepest_overlap(pieces) < 1.0
+  expect pieces.all(piece => piece.coin.radius <= piece.disk.x <= 440.0 - piece.coin.radius)
+  played.call_next()
+}
+
+test "after any moves the money adds up, and the coins stop by themselves without overlapping" (
+  number: ShiftNumber,
+  moves: [Move; 6],
+) {
+  set_time_limit(120s)
+  var played = Shift(number)
+  for move in moves { play_and_check(edit played, move) }
+}
+
+test "a shift comes to an end even if every coin goes down the same lane" {
+  aim = each(0, 150, 440)
+  var played = Shift(each(1, 2))
+  while played.game.phase == :aiming {
+    play_and_check(edit played, :drop_coin(played.game.books.stock[0], aim))
+  }
+
+  expect played.game.phase is :over(_)
+  expect replay(played.number, played.moves) == played
+}
+
+test "there are three peeks, and each lasts for one drop" {
+  var played = Shift(1)
+  for left in [2, 1, 0] {
+    expect played.play(:peek) and not played.play(:peek)
+    expect played.is_peeking() and played.peeks_left() == left
+    play_and_check(edit played, :drop_coin(:dime, 220))
+    expect not played.is_peeking()
+  }
+
+  expect played.game.phase == :aiming and not played.play(:peek)
+}
