@@ -1,0 +1,36 @@
+import ./shift { Aim, Shift, ShiftNumber }
+
+test "half way, a half dollar has moved a column by its radius, and nothing beside it" {
+  var column = Shelf()
+  column.place(:nickel, (200.0, 327.0))
+  column.place(:quarter, (200.0, 268.0))
+  column.place(:half, (200.0, 197.0))
+  column.place(:half, (200.0, 119.0))
+  column.place(:dime, (400.0, 329.0))
+  _ = column.finish_stroke()
+
+  guide = foresee(column, :half, 200, :half_way)
+  expect guide.cents == 5
+  expect guide.shoves.map(it => (it.piece.coin, it.falls))
+    == [(:quarter, false), (:half, false), (:half, false), (:nickel, true)]
+  expect guide.shoves[0].to.y.is_near(268.0 + 39.0, 1.5)
+  expect foresee(column, :half, 200, :all_the_way).cents == 30
+}
+
+test "the guide never promises more than falls, and a peek promises just what does" (
+  number: ShiftNumber,
+  coin: Coin,
+  aim: Aim,
+) {
+  set_time_limit(120s)
+  var played = Shift(number), fallen = List<Piece>()
+  guide = foresee(played.game.shelf, coin, aim, :half_way)
+  peek = foresee(played.game.shelf, coin, aim, :all_the_way)
+  expect played.play(:drop_coin(coin, aim))
+  while played.game.phase == :pushing { fallen.append(played.tick()) }
+
+  ids = fallen.map(piece => piece.id)
+  expect guide.shoves.all(it => not it.falls or ids.has(it.piece.id))
+  expect peek.shoves.filter(it => it.falls).map(it => it.piece.id) == ids
+  expect guide.cents <= peek.cents and peek.cents == value(fallen)
+}
