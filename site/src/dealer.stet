@@ -3,7 +3,7 @@ import random
 import ./coins { Coin }
 import ./game { Owed }
 import ./physics { width }
-import ./shelf { Shelf, reach, value }
+import ./shelf { Piece, Shelf, furthest_aim, landing, notch, reach, value }
 
 // These are enough rows to fill the shelf right up to its edge.
 const rows = 8
@@ -34,21 +34,51 @@ fn lay_row(edit loaded: Shelf, edit rng: random.Rng) {
   }
 }
 
-// An order is the sum of `picked` coins from among the `nearest` to the edge. Later customers want
-// more coins, and leave more that mustn't fall.
-table difficulty(customer: Int) -> (Size, Size) {
-  0     => (1, 2)
-  1..=2 => (2, 4)
-  3..=5 => (3, 7)
-  else  => (4, 10)
+// The dealer makes up an order by rehearsing a few drops on a copy of the shelf, and asking for
+// what fell. So `drops` is one way to pay it exactly.
+pub data Order { owed: Owed, drops: List<(Coin, Int)> }
+
+// Later customers' orders take more drops.
+table drops_to_rehearse(customer: Int) -> Size {
+  0..=1 => 1
+  2..=5 => 2
+  else  => 3
 }
 
-// Every order can be made exactly from coins that are on the shelf when its customer steps up.
-pub fn order(current: Shelf, shift_number: Int, customer: Int) -> Owed {
-  (picked, nearest) = difficulty(customer)
-  var front = current.pieces.sorted_by(piece => (-piece.disk.y).ordered_bits())
-  front.truncate(nearest)
+const rehearsals = 24
 
-  var rng = random.stream(shift_number, customer + 1)
-  Owed.of(value(rng.sample(front, picked))) else panic("the wall never clears the whole shelf")
+// This is for when the last few coins in stock didn't push anything off in any rehearsal.
+const last_resort = Order { owed: 1, drops: [] }
+
+pub fn order(current: Shelf, stock: [Coin], shift_number: Int, customer: Int) -> Order {
+  var rng = random.stream(shift_number, customer + 1), found = last_resort
+  for _ in 0..rehearsals {
+    var drops = List<(Coin, Int)>()
+    for coin in rng.sample(stock, drops_to_rehearse(customer)) {
+      drops.push((coin, notch * rng.between(0, furthest_aim / notch)))
+    }
+
+    fallen = rehearse(current, drops)
+    owed = Owed.of(value(fallen)) else continue
+    found = Order { owed, drops }
+    is_avalanche = fallen.size > drops.size + 1
+    if not is_avalanche and is_forgiving(current, found) { break }
+  }
+
+  found
+}
+
+// An order is fairer if it doesn't hang on a perfect aim.
+fn is_forgiving(current: Shelf, wanted: Order) -> Bool {
+  [-notch, notch].all(nudge => value(rehearse(current, wanted.drops, nudge: nudge)) == wanted.owed)
+}
+
+fn rehearse(current: Shelf, drops: [(Coin, Int)], nudge: Int = 0) -> List<Piece> {
+  var trial = copy current, fallen = List<Piece>()
+  for (coin, aim) in drops {
+    trial.place(coin, landing(coin, aim + nudge))
+    fallen.append(trial.finish_stroke())
+  }
+
+  fallen
 }

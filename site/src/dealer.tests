@@ -12,13 +12,6 @@ test "a shift's number decides its shelf" {
   expect crowded_shelf(7) != crowded_shelf(8)
 }
 
-test "every order is the sum of some coins on the shelf" {
-  number = each(1..=6)
-  dealt = crowded_shelf(number)
-  var sums = Set.of([0])
-  for piece in dealt.pieces.filter(piece => piece.disk.y > edge - 100.0) {
-    for sum in copy sums { sums.add(sum + piece.coin.cents) }
-  }
-
-  for customer in 0..8 { expect sums.has(order(dealt, number, customer)) }
+test "the last resort is a penny, if nothing can be pushed off" {
+  expect order(Shelf(), [:dime], 1, 7) == Order { owed: 1, drops: [] }
 }

@@ -1,4 +1,5 @@
-import ./shift { Aim, Shift, ShiftNumber }
+import ./shelf { Aim }
+import ./shift { Shift, ShiftNumber }
 
 test "half way, a half dollar has moved a column by its radius, and nothing beside it" {
   var column = Shelf()

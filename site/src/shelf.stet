@@ -8,6 +8,11 @@ pub const edge = 330.0
 // The wall comes this far forward, which leaves room behind the pile for the largest coin.
 pub const reach = 80.0
 
+// The chute runs from the left rail to the right one, and the controls move it a notch at a time.
+pub const furthest_aim = 440
+pub const notch = 5
+pub type Aim = Int where 0 <= it <= furthest_aim
+
 // A stroke is timed in ticks. The wall waits for the coin to land, goes out, and comes home.
 pub const landed_tick = 14
 const furthest_tick = 64

@@ -2,22 +2,19 @@
 import ./coins { Coin }
 import ./dealer
 import ./game { Game }
-import ./shelf { Piece }
+import ./shelf { Aim, Piece }
 
-pub const opening_reserve = 40
+pub const opening_reserve = 50
 pub const peeks_per_shift = 3
 
 pub type ShiftNumber = Int where 1 <= it <= 9999
-
-// Where the chute is, from the left rail to the right one.
-pub const furthest_aim = 440
-pub type Aim = Int where 0 <= it <= furthest_aim
 
 pub type Move = drop_coin(coin: Coin, aim: Aim) | peek
 
 pub type Shift {
   pub readonly number: ShiftNumber,
   pub readonly game: Game,
+  pub readonly order: dealer.Order,
   pub readonly moves: List<Move> = [],
 }
 
@@ -31,9 +28,9 @@ table opening_count(coin: Coin) -> Size {
 
 pub fn Shift.new(number: ShiftNumber) -> Shift {
   dealt = dealer.crowded_shelf(number)
-  owed = dealer.order(dealt, number, 0)
   stock = Coin.all.flat_map(coin => List.filled(opening_count(coin), coin))
-  Shift { number, game: Game(dealt, stock, opening_reserve, owed) }
+  order = dealer.order(dealt, stock, number, 0)
+  Shift { number, game: Game(dealt, stock, opening_reserve, order.owed), order }
 }
 
 // Returns false, and changes nothing, if the move isn't allowed now.
@@ -59,7 +56,9 @@ pub fn Shift.tick(edit self) -> List<Piece> {
 pub fn Shift.call_next(edit self) {
   claim @game.total() == old @game.total()
 
-  @game.call_next(dealer.order(@game.shelf, @number, @game.receipts.size))
+  if @game.phase != :settled { return }
+  @order = dealer.order(@game.shelf, @game.books.stock, @number, @game.receipts.size)
+  @game.call_next(@order.owed)
 }
 
 // Runs on at once to where the player can move again, or to the end of the shift.

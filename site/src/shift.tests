@@ -68,3 +68,19 @@ test "there are three peeks, and each lasts for one drop" {
 
   expect played.game.phase == :aiming and not played.play(:peek)
 }
+
+test "the dealer's own drops pay all eight customers exactly" {
+  set_time_limit(120s)
+  var played = Shift(each(1..=20))
+  while played.game.phase == :aiming {
+    for (coin, aim) in copy played.order.drops {
+      _ = played.play(:drop_coin(coin, aim))
+      while played.game.phase == :pushing { _ = played.tick() }
+    }
+
+    expect played.game.receipt()?.is_exact() == true
+    played.call_next()
+  }
+
+  expect played.game.phase == :over(:all_served)
+}
