@@ -40,8 +40,8 @@ pub data Order { owed: Owed, drops: List<(Coin, Int)> }
 
 // Later customers' orders take more drops.
 table drops_to_rehearse(customer: Int) -> Size {
-  0..=1 => 1
-  2..=5 => 2
+  0     => 1
+  1..=4 => 2
   else  => 3
 }
 
@@ -61,8 +61,8 @@ pub fn order(current: Shelf, stock: [Coin], shift_number: Int, customer: Int) ->
     fallen = rehearse(current, drops)
     owed = Owed.of(value(fallen)) else continue
     found = Order { owed, drops }
-    is_avalanche = fallen.size > drops.size + 1
-    if not is_avalanche and is_forgiving(current, found) { break }
+    is_a_handful = drops.size <= fallen.size <= drops.size + 1
+    if is_a_handful and is_forgiving(current, found) { break }
   }
 
   found

@@ -3,8 +3,10 @@ import ./coins { Coin }
 import ./physics { Disk }
 import ./shelf { Piece, Shelf, landing, reach, value }
 
-// The player always sees the first half of the coin's shove, and a peek shows all of it.
-pub type Sight = half_way | all_the_way
+// The guide shows most of a push, and leaves the last nudge to the player's eye. A peek shows all.
+pub type Sight = guide | peek
+
+const last_nudge = 10.0
 
 // A coin that would move, and where it would get to.
 pub data Shove { piece: Piece, to: Disk, falls: Bool }
@@ -15,9 +17,8 @@ pub fn foresee(take trial: Shelf, coin: Coin, aim: Int, sight: Sight) -> Forecas
   before = Map.of(trial.pieces, piece => (piece.id, piece))
   trial.place(coin, landing(coin, aim))
 
-  // A coin goes into the pile by its own width, so it's half way in with a radius left to go.
   var fallen = List<Piece>()
-  while not trial.is_still() and (sight == :all_the_way or trial.wall() <= reach - coin.radius) {
+  while not trial.is_still() and (sight == :peek or trial.wall() <= reach - last_nudge) {
     fallen.append(trial.tick())
   }
 

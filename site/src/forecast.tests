@@ -1,7 +1,7 @@
 import ./shelf { Aim }
 import ./shift { Shift, ShiftNumber }
 
-test "half way, a half dollar has moved a column by its radius, and nothing beside it" {
+test "the guide stops short of a whole push, and leaves out the coins that stay put" {
   var column = Shelf()
   column.place(:nickel, (200.0, 327.0))
   column.place(:quarter, (200.0, 268.0))
@@ -10,12 +10,14 @@ test "half way, a half dollar has moved a column by its radius, and nothing besi
   column.place(:dime, (400.0, 329.0))
   _ = column.finish_stroke()
 
-  guide = foresee(column, :half, 200, :half_way)
+  guide = foresee(column, :quarter, 200, :guide)
   expect guide.cents == 5
   expect guide.shoves.map(it => (it.piece.coin, it.falls))
     == [(:quarter, false), (:half, false), (:half, false), (:nickel, true)]
-  expect guide.shoves[0].to.y.is_near(268.0 + 39.0, 1.5)
-  expect foresee(column, :half, 200, :all_the_way).cents == 30
+
+  // The wall's last place before 70 is 68.4, which is 11.6 short of its reach.
+  expect guide.shoves[0].to.y.is_near(268.0 + 64.0 - 11.6, 0.2)
+  expect foresee(column, :quarter, 200, :peek).cents == 30
 }
 
 test "the guide never promises more than falls, and a peek promises just what does" (
@@ -25,8 +27,8 @@ test "the guide never promises more than falls, and a peek promises just what do
 ) {
   set_time_limit(120s)
   var played = Shift(number), fallen = List<Piece>()
-  guide = foresee(played.game.shelf, coin, aim, :half_way)
-  peek = foresee(played.game.shelf, coin, aim, :all_the_way)
+  guide = foresee(played.game.shelf, coin, aim, :guide)
+  peek = foresee(played.game.shelf, coin, aim, :peek)
   expect played.play(:drop_coin(coin, aim))
   while played.game.phase == :pushing { fallen.append(played.tick()) }
 

@@ -4,7 +4,7 @@ import ./dealer
 import ./game { Game }
 import ./shelf { Aim, Piece }
 
-pub const opening_reserve = 50
+pub const opening_reserve = 35
 pub const peeks_per_shift = 3
 
 pub type ShiftNumber = Int where 1 <= it <= 9999
@@ -19,10 +19,10 @@ pub type Shift {
 }
 
 table opening_count(coin: Coin) -> Size {
-  :penny   => 10
-  :nickel  => 8
-  :dime    => 8
-  :quarter => 4
+  :penny   => 7
+  :nickel  => 6
+  :dime    => 6
+  :quarter => 3
   :half    => 2
 }
 
