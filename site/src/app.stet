@@ -1,8 +1,22 @@
+import widgets/shortcuts
+import ./controls { Controls }
 import ./machine { Machine }
 
 view Page() {
-  <main class="dark">
+  var listener = shortcuts.Listener()
+
+  <main
+    class="dark"
+    on.keydown={
+      if @listener.press(event, controls.commands) is some(control) {
+        controls.run(control, event.repeat)
+      }
+    }
+  >
     <header><h1>"The Exact Change Pusher"</h1></header>
-    <div class="machine"><Machine/></div>
+    <div class="machine">
+      <Machine/>
+      <Controls/>
+    </div>
   </main>
 }

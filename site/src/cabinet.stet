@@ -88,10 +88,10 @@ pub fn draw_chute(pen: CanvasRenderingContext2D, x: F64, radius: F64) {
   fill(pen, "#12060a")
 }
 
-pub fn draw_tray(pen: CanvasRenderingContext2D) {
+pub fn draw_tray(pen: CanvasRenderingContext2D, is_empty: Bool) {
   box(pen, 18.0, 522.0, 564.0, 88.0, 22.0)
   shade(pen, 522.0, 610.0, brass)
   box(pen, 26.0, 528.0, 548.0, 74.0, 17.0)
   shade(pen, 528.0, 602.0, ["#140b06", "#3d2811"])
-  letter(pen, "C H A N G E", 300.0, 567.0, 20.0, "#ffe7a322")
+  if is_empty { letter(pen, "C H A N G E", 300.0, 567.0, 20.0, "#ffe7a330") }
 }

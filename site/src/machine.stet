@@ -1,25 +1,59 @@
-// The canvas that shows the machine.
+// The canvas that shows the machine, on which the player aims.
 import browser
-import ./camera { picture_height, picture_width }
+import ./camera { aim_at, picture_height, picture_width }
+import ./coins { money }
+import ./play
 import ./scene
-import ./shift { Shift }
+import ./shelf { Piece, edge }
 
 pub view Machine() {
+  var is_pressed = false
+
+  // A finger only aims, since it can't hover to study a drop before making it.
+  fn press(event: PointerEvent) {
+    follow(event)
+    @is_pressed = play.is_aiming and event.button == 0 and not event.touch
+  }
+
+  // Letting go outside the machine calls the drop off.
+  fn release(event: PointerEvent) {
+    is_inside = 0.0 <= event.x <= event.width and 0.0 <= event.y <= event.height
+    if @is_pressed and is_inside { play.drop_coin() }
+    @is_pressed = false
+  }
+
   <canvas
     id="machine"
     role="img"
-    aria-label="The coin pusher"
+    aria-label={describe(play.current.game.shelf.pieces)}
+    on.pointerdown={press(event)}
+    on.pointermove={follow(event)}
+    on.pointerup={release(event)}
+    on.pointercancel={@is_pressed = false}
     on.mount={await keep_drawing(element)}
   ></canvas>
 }
 
+fn follow(event: PointerEvent) {
+  play.aim_chute(aim_at(event.x * picture_width / event.width))
+}
+
+fn describe(pieces: [Piece]) -> Text {
+  var hanging = pieces.filter(piece => piece.disk.y + piece.disk.radius > edge)
+  hanging.sort_by(piece => piece.disk.x.ordered_bits())
+  amounts = hanging.map(piece => money(piece.coin.cents)).join(", ")
+  "A shelf of {pieces.size} coins. Over the edge, from the left: "
+    + (if hanging.is_empty() { "none." } else { "{amounts}." })
+}
+
 fn keep_drawing(canvas: HTMLCanvasElement) {
   pen = canvas.get_context("2d") else return
-  first = Shift(1)
+  var now = 0.0
   loop {
+    is_calm = Window.matches_media("(prefers-reduced-motion: reduce)")
     fit(canvas, pen)
-    scene.draw(pen, first.game.shelf)
-    _ = await Window.next_frame()
+    scene.draw(pen, if is_calm { 0.0 } else { now / 400.0 })
+    now = await Window.next_frame()
   }
 }
 

@@ -1,24 +1,48 @@
 // Draws one frame of the game, from back to front.
 import browser
 import ./cabinet
-import ./camera { project }
+import ./camera { Spot, project }
 import ./coin_art { draw_coin, draw_shadow }
-import ./shelf { Piece, Shelf }
+import ./play
+import ./shelf { Shelf, landed_tick, landing }
 
-pub fn draw(pen: CanvasRenderingContext2D, current: Shelf) {
-  cabinet.draw_case(pen, 0.0)
+// A coin looks this small while it's up in the chute.
+const chute_scale = 0.76
+
+pub fn draw(pen: CanvasRenderingContext2D, glow: F64) {
+  cabinet.draw_case(pen, glow)
   cabinet.draw_shelf(pen)
-  cabinet.draw_tray(pen)
-  cabinet.draw_wall(pen, current.wall())
-  draw_pile(pen, current.pieces)
+  cabinet.draw_tray(pen, play.change_tray.fallen.is_empty())
+  cabinet.draw_wall(pen, play.current.game.shelf.wall())
+  draw_chute(pen)
+  draw_pile(pen, play.current.game.shelf)
+  for fallen in play.change_tray.fallen {
+    draw_coin(pen, fallen.coin, fallen.at, turn: fallen.turn)
+  }
 }
 
-fn draw_pile(pen: CanvasRenderingContext2D, pieces: [Piece]) {
-  for piece in pieces {
+fn in_chute(above: Spot) -> Spot { Spot { x: above.x, y: cabinet.chute_y, scale: chute_scale } }
+
+fn draw_chute(pen: CanvasRenderingContext2D) {
+  (x, y) = landing(play.coin, play.aim)
+  held = in_chute(project(x, y))
+  cabinet.draw_chute(pen, held.x, play.coin.radius * chute_scale)
+  if play.is_aiming { draw_coin(pen, play.coin, held) }
+}
+
+fn draw_pile(pen: CanvasRenderingContext2D, pile: Shelf) {
+  for piece in pile.pieces {
     draw_shadow(pen, piece.coin, project(piece.disk.x, piece.disk.y))
   }
 
-  for piece in pieces.sorted_by(piece => piece.disk.y.ordered_bits()) {
-    draw_coin(pen, piece.coin, project(piece.disk.x, piece.disk.y), turn: piece.disk.turn)
+  for piece in pile.pieces.sorted_by(piece => piece.disk.y.ordered_bits()) {
+    var at = project(piece.disk.x, piece.disk.y)
+
+    // At the start of a stroke, the newest coin is still on its way down from the chute.
+    if piece.id == pile.next_id - 1 and pile.stroke is some(tick) and tick < landed_tick {
+      at = in_chute(at).toward(at, (F64(tick) / F64(landed_tick)).powi(2))
+    }
+
+    draw_coin(pen, piece.coin, at, turn: piece.disk.turn)
   }
 }

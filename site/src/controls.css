@@ -1,0 +1,43 @@
+.controls {
+  display: flex;
+  flex-wrap: wrap;
+  align-items: center;
+  gap: 8px;
+  padding: 0 14px 12px;
+}
+
+.controls > button { flex: 1 1 auto; height: 48px }
+.drop { padding-inline: 22px; font: bold 1.15rem var(--font-heading) }
+
+.stock { display: flex; flex: 6 1 290px; gap: 2px }
+
+.stock button {
+  display: grid;
+  flex: 1;
+  grid-template-rows: 48px auto;
+  place-items: center;
+  justify-content: center;
+  gap: 0;
+  padding: 3px 0 1px;
+  border-radius: 12px;
+}
+
+.stock button[aria-pressed="true"] { background: #0007; box-shadow: inset 0 0 0 2px var(--brass) }
+.stock button:disabled { opacity: 0.3 }
+.stock small { color: var(--cream) }
+
+.coin {
+  display: grid;
+  place-items: center;
+  aspect-ratio: 1;
+  border-radius: 50%;
+  box-shadow: inset 0 0 0 2px #fff5, 0 2px 0 #0009;
+  color: #2b1608;
+  font: bold 0.9rem/1 var(--font-heading);
+}
+
+.penny { background: linear-gradient(#cd7440, #f7b588) }
+.nickel { background: linear-gradient(#aaa69c, #eeeae0) }
+.dime { background: linear-gradient(#7db8e3, #dcf3ff) }
+.quarter { background: linear-gradient(#deab33, #ffec9e) }
+.half { background: linear-gradient(#bd84c9, #f6d6f5) }

@@ -1,0 +1,52 @@
+// The buttons below the machine, and the keys that do the same jobs.
+import widgets/shortcuts { Command }
+import ./coins { Coin }
+import ./play
+
+pub type Control = nudge(Int) | choose(Coin) | drop_coin
+
+pub const commands: List<Command<Control>> = [
+  Command { id: :nudge(-1), label: "Move the chute left", keys: "left" },
+  Command { id: :nudge(1), label: "Move the chute right", keys: "right" },
+  Command { id: :drop_coin, label: "Drop", keys: "down" },
+  Command { id: :choose(:penny), label: "Penny", keys: "1" },
+  Command { id: :choose(:nickel), label: "Nickel", keys: "2" },
+  Command { id: :choose(:dime), label: "Dime", keys: "3" },
+  Command { id: :choose(:quarter), label: "Quarter", keys: "4" },
+  Command { id: :choose(:half), label: "Half", keys: "5" },
+]
+
+pub fn run(control: Control, is_repeat: Bool) {
+  match control {
+    :nudge(notches) => play.nudge_chute(notches)
+    :choose(coin) => play.choose(coin)
+    // A key that's held down mustn't empty the stock.
+    :drop_coin => if not is_repeat { play.drop_coin() }
+  }
+}
+
+pub view Controls() {
+  <div class="controls">
+    <div class="stock" role="group" aria-label="Coin to drop">
+      for coin in Coin.all { <CoinButton coin={coin}/> }
+    </div>
+    <button class="primary drop" disabled={not play.is_aiming} on.click={play.drop_coin()}>
+      "Drop"
+    </button>
+  </div>
+}
+
+view CoinButton(coin: Coin) {
+  live left = play.current.game.books.stock.count(other => other == coin)
+
+  <button
+    class="plain"
+    aria-label="{coin.label}, {@left} left"
+    aria-pressed={play.coin == coin}
+    disabled={@left == 0}
+    on.click={play.choose(coin)}
+  >
+    <span class="coin {coin.name}" style.width="{coin.radius + 7.0}px">"{coin.cents}"</span>
+    <small>"×{@left}"</small>
+  </button>
+}

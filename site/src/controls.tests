@@ -1,0 +1,53 @@
+import test_tabs { wait }
+import ./helpers { canvas, full_stock, open_game, stock }
+
+with test_tabs
+
+test "a click drops the chosen coin where it points, and a second click is ignored" {
+  tab = open_game()
+  tab.click("Quarter, 3 left")
+  tab.point_at(canvas, 200.0, 300.0)
+  tab.double_click(canvas)
+  expect stock(tab) == "×7 ×6 ×6 ×2 ×2" and tab.is_disabled("Drop")
+
+  // By now it has landed, and the pile hasn't yet shouldered it aside.
+  tab.set_frame_rate(20)
+  wait(350ms)
+  gold = tab.color_at(canvas, 198.0, 172.0)
+  expect gold.r > 200 and gold.g > 160 and gold.b < 110
+}
+
+test "letting go outside the machine, or a right click, drops nothing" {
+  tab = open_game()
+  tab.point_at(canvas, 200.0, 300.0)
+  tab.pointer_down()
+  tab.point_at(canvas, -40.0, 300.0)
+  tab.pointer_up()
+  tab.right_click(canvas)
+  expect stock(tab) == full_stock
+}
+
+test "a finger aims, and the button drops" {
+  tab = open_game()
+  tab.finger_down(canvas, 300.0, 300.0)
+  tab.finger_move(canvas, 450.0, 300.0)
+  tab.finger_up()
+  wait(500ms)
+  expect tab.color_at(canvas, 450.0, 57.0).r > 200 and tab.color_at(canvas, 300.0, 57.0).r < 60
+  expect stock(tab) == full_stock
+  tab.tap("Drop")
+  expect stock(tab) == "×7 ×5 ×6 ×3 ×2"
+}
+
+test "the keys choose, aim and drop, and a held key drops only once" {
+  tab = open_game()
+  tab.press("3")
+  for _ in 0..10 { tab.press("left") }
+  wait(500ms)
+  expect tab.color_at(canvas, 249.0, 57.0).r > 200 and tab.color_at(canvas, 300.0, 57.0).r < 60
+  tab.key_down("down")
+  wait(5s)
+  expect tab.is_enabled("Drop")
+  tab.key_repeat("down")
+  expect stock(tab) == "×7 ×6 ×5 ×3 ×2"
+}

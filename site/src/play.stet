@@ -1,0 +1,71 @@
+// The shift that's being played, and what the player can do in it.
+import ./coins { Coin }
+import ./shelf { Aim, furthest_aim, notch }
+import ./shift { Shift }
+import ./tray { Tray }
+
+// The shelf moves in fixed ticks, so a drop has the same result at any frame rate.
+const tick_ms = 1000.0 / 60.0
+
+// A customer stays this long to count their change.
+const farewell = 2200ms
+
+pub var current = Shift(1)
+pub var aim: Aim = furthest_aim / 2
+pub var change_tray = Tray {}
+var chosen = Coin.nickel
+
+pub live phase = @current.game.phase
+pub live is_aiming = @phase == :aiming
+
+// The coin in the chute. Once the chosen kind has run out, it's the first that's left.
+pub live coin = if @current.game.books.stock.has(@chosen) {
+  @chosen
+} else {
+  @current.game.books.stock.first() else @chosen
+}
+
+pub fn choose(kind: Coin) {
+  if @current.game.books.stock.has(kind) { @chosen = kind }
+}
+
+pub fn aim_chute(to: Aim) { @aim = to }
+
+// The rails stop a coin a radius short of each end, so notches beyond that are skipped.
+pub fn nudge_chute(notches: Int) {
+  margin = notch * (@coin.radius / F64(notch)).to_int_clamped(0, 10)
+  @aim = (@aim.clamp(margin, furthest_aim - margin) + notches * notch).clamp(0, furthest_aim)
+}
+
+pub fn drop_coin() { _ = @current.play(:drop_coin(@coin, @aim)) }
+
+fn tick() {
+  if @phase == :pushing {
+    for piece in @current.tick() { @change_tray.add(piece) }
+  }
+
+  _ = @change_tray.tick()
+}
+
+task run_machine {
+  var last_frame = await Window.next_frame(), unspent = 0.0
+  loop {
+    now = await Window.next_frame()
+
+    // A hidden tab gets no frames, so a long gap counts as a short one.
+    unspent += min(now - last_frame, 250.0)
+    last_frame = now
+    while unspent >= tick_ms {
+      unspent -= tick_ms
+      tick()
+    }
+  }
+}
+
+task see_customer_off {
+  run while @phase == :settled
+
+  await sleep(farewell)
+  @change_tray = Tray {}
+  @current.call_next()
+}
