@@ -1,5 +1,6 @@
 import widgets/shortcuts
 import ./controls { Controls }
+import ./counter { Counter }
 import ./machine { Machine }
 
 view Page() {
@@ -14,6 +15,7 @@ view Page() {
     }
   >
     <header><h1>"The Exact Change Pusher"</h1></header>
+    <Counter/>
     <div class="machine">
       <Machine/>
       <Controls/>

@@ -1,4 +1,5 @@
-import test_tabs { BrowserTab, css, open_tab }
+import test_tabs { BrowserTab, css, open_tab, wait }
+import ./coins { Coin }
 
 pub const canvas = css("canvas")
 
@@ -13,3 +14,20 @@ pub fn open_game(address: Str = "/") -> BrowserTab {
 pub fn stock(tab: BrowserTab) -> Text { tab.texts(css(".stock small")).join(" ") }
 
 pub const full_stock = "×7 ×6 ×6 ×3 ×2"
+
+pub fn aim(tab: BrowserTab, coin: Coin, at: Int) {
+  tab.press("{Int(coin) + 1}")
+  tab.point_at(canvas, 300.0 + F64(at - 220) / 0.98, 200.0)
+}
+
+// Drops a coin with the mouse, and waits for the stroke to end.
+pub fn drop_at(tab: BrowserTab, coin: Coin, at: Int) {
+  aim(tab, coin, at)
+  tab.pointer_down()
+  tab.pointer_up()
+  wait(2s)
+}
+
+pub fn order(tab: BrowserTab) -> Text { tab.texts(css("#order div")).join(", ") }
+
+pub fn text_of(tab: BrowserTab, selector: Str) -> Text { tab.texts(css(selector)).join(", ") }

@@ -1,0 +1,60 @@
+.counter {
+  grid-area: counter;
+  display: grid;
+  gap: 14px;
+  padding: 22px 20px 20px;
+  border-radius: 20px;
+  background: var(--cream);
+  color: var(--ink);
+  text-align: center;
+  transition: box-shadow 0.3s;
+}
+
+.pleased { box-shadow: 0 0 0 4px var(--mint), 0 0 50px #86e8b966 }
+.startled { box-shadow: 0 0 0 4px var(--coral), 0 0 50px #ff6a4d55 }
+
+.portrait { justify-self: center; width: 150px; aspect-ratio: 1; border-radius: 50%; overflow: hidden }
+
+h2 { margin: 0; font-size: 1.35rem }
+hgroup p, dt { margin: 0; color: #735a48; font-size: 0.85rem }
+
+dl { display: grid; grid-template-columns: 1fr 1fr; gap: 10px 0; margin: 0 }
+dl > div { display: block }
+dd { margin: 0; font: bold 1.6rem/1.15 var(--font-heading) }
+.owed { grid-column: 1 / -1; padding: 12px 0; border-block: 2px dashed #d9c5a0 }
+.owed dd { font-size: 3.6rem }
+.over dd { color: #b3261e }
+
+#speech {
+  display: grid;
+  place-items: center;
+  min-height: 4.4em;
+  margin: 0;
+  padding: 4px 12px;
+  border-radius: 12px;
+  background: #efe0c0;
+}
+
+.pleased #speech { background: #17694a; color: white; font-weight: bold }
+.startled #speech { background: #a62a20; color: white; font-weight: bold }
+
+@media (prefers-reduced-motion: no-preference) {
+  .portrait { animation: step-up 0.45s ease-out }
+}
+
+@keyframes step-up {
+  from { opacity: 0; translate: -40px 0 }
+}
+
+@media (max-width: 940px) {
+  .counter { grid-template-columns: 46px 1fr auto; align-items: center; gap: 6px 8px; padding: 10px }
+  .portrait { width: 46px }
+  hgroup { text-align: start }
+  h2 { font-size: 0.9rem }
+  hgroup p, dt { font-size: 0.72rem }
+  dl { display: flex; align-items: start; gap: 10px }
+  dd { font-size: 1.1rem; line-height: 1.7rem }
+  .owed { padding: 0; border: 0 }
+  .owed dd { font-size: 1.5rem }
+  #speech { grid-column: 1 / -1; min-height: 2.2em; font-size: 0.8rem }
+}

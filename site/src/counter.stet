@@ -1,0 +1,56 @@
+// The customer at the counter, and how their change is coming along.
+import ./books { Receipt }
+import ./coins { money, worth }
+import ./customers { Mood, Portrait }
+import ./game { customer_count }
+import ./play
+
+pub view Counter() {
+  live place = play.current.game.customer()
+  live customer = customers.in_queue(play.current.number, @place)
+  live receipt = play.current.game.receipt()
+  live mood = mood_after(@receipt)
+  live owed = play.current.game.owed
+  live fallen = @receipt?.paid else worth(play.current.game.books.change)
+
+  <section class="counter {@mood.name}" aria-label="Customer">
+    <div class="portrait" key={@customer.name}><Portrait customer={@customer} mood={@mood}/></div>
+    <hgroup>
+      <h2>{@customer.title}</h2>
+      <p>"Customer {@place + 1} of {customer_count}"</p>
+    </hgroup>
+    <dl id="order">
+      <div class="owed"><dt>"Owed"</dt><dd>{money(@owed)}</dd></div>
+      <div><dt>"Fallen"</dt><dd>{money(@fallen)}</dd></div>
+      <div class.over={@fallen > @owed}>
+        <dt>
+          if @fallen > @owed { "Over" } else { "To go" }
+        </dt>
+        <dd>{money((@owed - @fallen).abs())}</dd>
+      </div>
+    </dl>
+    <p id="speech" role="status">
+      if @receipt is some(receipt) {
+        {verdict(receipt)}
+      } else if @fallen >= @owed {
+        "Wait for the shelf to stop…"
+      } else {
+        "“{customers.remark(@customer)}”"
+      }
+    </p>
+  </section>
+}
+
+fn mood_after(receipt: Receipt?) -> Mood {
+  settled = receipt else return :waiting
+  if settled.is_exact() { :pleased } else { :startled }
+}
+
+fn verdict(receipt: Receipt) -> Text {
+  if receipt.is_exact() { return "Exact change! You get a {money(receipt.tip)} tip." }
+  if receipt.is_covered() {
+    return "Too much! {money(receipt.charge)} comes out of your reserve."
+  }
+
+  "{money(receipt.excess())} too much, and your reserve had only {money(receipt.charge)}."
+}

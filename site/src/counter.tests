@@ -1,0 +1,40 @@
+import test_tabs { becomes_true, role, wait }
+import ./helpers { aim, canvas, drop_at, open_game, order, text_of }
+
+with test_tabs
+
+test "exact change pleases a customer, and the next one finds the tray empty" {
+  tab = open_game()
+  expect order(tab) == "Owed 25¢, Fallen 0¢, To go 25¢"
+  drop_at(tab, :nickel, 40)
+  expect order(tab) == "Owed 25¢, Fallen 25¢, To go 0¢"
+  expect text_of(tab, "#speech") == "Exact change! You get a 5¢ tip."
+  expect tab.is_visible(role(:img, "Mrs. Abara, pleased")) and tab.is_disabled("Drop")
+  gold = tab.color_at(canvas, 300.0, 549.0)
+  expect gold.r > 200 and gold.g > 160 and gold.b < 110
+
+  wait(3s)
+  expect text_of(tab, ".counter hgroup") == "Pip Customer 2 of 8"
+  expect order(tab).contains("Fallen 0¢") and tab.color_at(canvas, 300.0, 549.0).r < 60
+}
+
+test "change adds up over drops, and the excess is charged" {
+  tab = open_game()
+  drop_at(tab, :nickel, 220)
+  expect order(tab) == "Owed 25¢, Fallen 1¢, To go 24¢"
+  drop_at(tab, :nickel, 20)
+  expect order(tab) == "Owed 25¢, Fallen 26¢, Over 1¢"
+  expect text_of(tab, "#speech") == "Too much! 1¢ comes out of your reserve."
+  expect tab.is_visible(role(:img, "Mrs. Abara, startled"))
+}
+
+test "the right amount isn't enough while the shelf is still moving" {
+  tab = open_game()
+  tab.set_frame_rate(30)
+  aim(tab, :half, 20)
+  tab.press("down")
+  expect becomes_true(2s, () => order(tab) == "Owed 25¢, Fallen 25¢, To go 0¢")
+  expect text_of(tab, "#speech") == "Wait for the shelf to stop…"
+  wait(1s)
+  expect order(tab) == "Owed 25¢, Fallen 35¢, Over 10¢"
+}
