@@ -1,4 +1,5 @@
 import widgets/shortcuts
+import ./accounts { Accounts }
 import ./controls { Controls }
 import ./counter { Counter }
 import ./machine { Machine }
@@ -20,5 +21,6 @@ view Page() {
       <Machine/>
       <Controls/>
     </div>
+    <Accounts/>
   </main>
 }
