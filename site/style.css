@@ -42,6 +42,8 @@ main > header {
   gap: 4px;
 }
 
+h2 { font-family: var(--font-heading) }
+
 h1 {
   margin: 0 auto 0 0;
   color: var(--brass);
@@ -53,7 +55,7 @@ h1 {
   position: relative;
   border-radius: 20px;
   background: #3a0d16;
-  box-shadow: 0 0 0 2px #a5762a, 0 18px 60px #000a;
+  box-shadow: 0 0 0 2px #a5762a, 0 14px 24px #0008;
 }
 
 canvas {

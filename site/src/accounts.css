@@ -6,7 +6,7 @@ ol, dl { display: block; margin: 0; padding: 0 }
 
 li, dl > div { display: flex; justify-content: space-between; margin: 0; padding: 3px 0 }
 li, dt { color: #c5b2a2 }
-dd { margin: 0 }
+dt, dd { margin: 0; font-size: inherit }
 
 .current { margin: 0 -8px; padding-inline: 8px; border-radius: 6px; background: #ffffff14; color: white }
 b { color: var(--coral) }

@@ -7,6 +7,7 @@
 }
 
 .controls > button { flex: 1 1 auto; height: 48px }
+.peek { border: 1px solid #a5762a; background: #0004; color: var(--cream) }
 .drop { padding-inline: 22px; font: bold 1.15rem var(--font-heading) }
 
 .stock { display: flex; flex: 6 1 290px; gap: 2px }

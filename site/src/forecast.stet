@@ -1,7 +1,7 @@
 // What a drop would do. It's found by making the drop on a copy of the shelf.
 import ./coins { Coin }
 import ./physics { Disk }
-import ./shelf { Piece, Shelf, landing, reach, value }
+import ./shelf { Piece, Shelf, edge, landing, reach, value }
 
 // The guide shows most of a push, and leaves the last nudge to the player's eye. A peek shows all.
 pub type Sight = guide | peek
@@ -10,6 +10,9 @@ const last_nudge = 10.0
 
 // A coin that would move, and where it would get to.
 pub data Shove { piece: Piece, to: Disk, falls: Bool }
+
+// A coin that's still advancing this near the edge may go over with the last nudge.
+pub fn Shove.teeters(self) -> Bool { not @falls and @to.dy > 0.0 and @to.y + last_nudge > edge }
 
 pub data Forecast { shoves: List<Shove>, cents: Int }
 

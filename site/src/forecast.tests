@@ -12,6 +12,7 @@ test "the guide stops short of a whole push, and leaves out the coins that stay 
 
   guide = foresee(column, :quarter, 200, :guide)
   expect guide.cents == 5
+  expect guide.shoves.filter(it => it.teeters()).map(it => it.piece.coin) == [:quarter]
   expect guide.shoves.map(it => (it.piece.coin, it.falls))
     == [(:quarter, false), (:half, false), (:half, false), (:nickel, true)]
 

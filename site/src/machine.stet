@@ -2,6 +2,7 @@
 import browser
 import ./camera { aim_at, picture_height, picture_width }
 import ./coins { money }
+import ./guide
 import ./play
 import ./scene
 import ./shelf { Piece, edge }
@@ -32,6 +33,9 @@ pub view Machine() {
     on.pointercancel={@is_pressed = false}
     on.mount={await keep_drawing(element)}
   ></canvas>
+  <p id="forecast" class="sr-only" role="status">
+    if play.outlook is some(seen) { {guide.caption(seen.cents, play.wanted, play.sight)} }
+  </p>
 }
 
 fn follow(event: PointerEvent) {

@@ -40,6 +40,13 @@ pub fn outline(pen: CanvasRenderingContext2D, color: Str, width: F64) {
   pen.stroke()
 }
 
+pub fn dashed_outline(pen: CanvasRenderingContext2D, color: Str, width: F64) {
+  pen.save()
+  pen.set_line_dash([4.0, 6.0])
+  outline(pen, color, width)
+  pen.restore()
+}
+
 // Writes `text` with its middle at `x` and `y`.
 pub fn letter(pen: CanvasRenderingContext2D, text: Str, x: F64, y: F64, size: F64, color: Str) {
   pen.font = "bold {size}px {serif}"

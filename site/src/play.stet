@@ -1,5 +1,6 @@
 // The shift that's being played, and what the player can do in it.
-import ./coins { Coin }
+import ./coins { Coin, worth }
+import ./forecast { Forecast, Sight, foresee }
 import ./shelf { Aim, furthest_aim, notch }
 import ./shift { Shift }
 import ./tray { Tray }
@@ -25,6 +26,15 @@ pub live coin = if @current.game.books.stock.has(@chosen) {
   @current.game.books.stock.first() else @chosen
 }
 
+pub live wanted = @current.game.owed - worth(@current.game.books.change)
+pub live sight: Sight = if @current.is_peeking() { :peek } else { :guide }
+
+pub live outlook: Forecast? = if @is_aiming {
+  foresee(@current.game.shelf, @coin, @aim, @sight)
+} else {
+  none
+}
+
 pub fn choose(kind: Coin) {
   if @current.game.books.stock.has(kind) { @chosen = kind }
 }
@@ -38,6 +48,8 @@ pub fn nudge_chute(notches: Int) {
 }
 
 pub fn drop_coin() { _ = @current.play(:drop_coin(@coin, @aim)) }
+
+pub fn peek() { _ = @current.play(:peek) }
 
 fn tick() {
   if @phase == :pushing {

@@ -3,6 +3,7 @@ import browser
 import ./cabinet
 import ./camera { Spot, project }
 import ./coin_art { draw_coin, draw_shadow }
+import ./guide
 import ./play
 import ./shelf { Shelf, landed_tick, landing }
 
@@ -16,6 +17,7 @@ pub fn draw(pen: CanvasRenderingContext2D, glow: F64) {
   cabinet.draw_wall(pen, play.current.game.shelf.wall())
   draw_chute(pen)
   draw_pile(pen, play.current.game.shelf)
+  if play.outlook is some(seen) { guide.draw(pen, seen, play.wanted, play.sight) }
   for fallen in play.change_tray.fallen {
     draw_coin(pen, fallen.coin, fallen.at, turn: fallen.turn)
   }
@@ -27,7 +29,10 @@ fn draw_chute(pen: CanvasRenderingContext2D) {
   (x, y) = landing(play.coin, play.aim)
   held = in_chute(project(x, y))
   cabinet.draw_chute(pen, held.x, play.coin.radius * chute_scale)
-  if play.is_aiming { draw_coin(pen, play.coin, held) }
+  if play.is_aiming {
+    draw_coin(pen, play.coin, held)
+    guide.draw_landing(pen, play.coin, project(x, y))
+  }
 }
 
 fn draw_pile(pen: CanvasRenderingContext2D, pile: Shelf) {

@@ -1,0 +1,87 @@
+// Draws a forecast over the pile: where the coin will land, what it will move, and what will fall.
+import browser
+import ./camera { Spot, picture_width, project }
+import ./coins { Coin, money }
+import ./forecast { Forecast, Shove, Sight }
+import ./paint { box, dashed_outline, fill, letter, outline, oval, path }
+import ./physics { width }
+import ./shelf { edge }
+
+// An arrow for a shorter move than this would only hide the coin's number.
+const shortest_arrow = 8.0
+
+// Says what will fall, and how that compares with the `wanted` cents that are still owed.
+pub fn caption(cents: Int, wanted: Int, sight: Sight) -> Text {
+  if cents == 0 {
+    return if sight == :peek { "Nothing will fall" } else { "Nothing is sure to fall" }
+  }
+
+  amount = "{if sight == :peek { "Exactly" } else { "At least" }} {money(cents)} will fall"
+  if cents > wanted { "{amount}: too much" } else { amount }
+}
+
+fn tone(cents: Int, wanted: Int) -> Literal {
+  if cents > wanted { "#ff7a66" } else if cents == wanted { "#6dffb8" } else { "#fff6df" }
+}
+
+pub fn draw_landing(pen: CanvasRenderingContext2D, coin: Coin, at: Spot) {
+  oval(pen, at.x, at.y, coin.radius * at.scale, squash: at.squash)
+  fill(pen, "#ffffff18")
+  dashed_outline(pen, "#fff6dfb0", 1.5)
+}
+
+pub fn draw(pen: CanvasRenderingContext2D, seen: Forecast, wanted: Int, sight: Sight) {
+  color = tone(seen.cents, wanted)
+  draw_edge(pen)
+  for shove in seen.shoves {
+    if shove.falls { draw_halo(pen, shove, color) }
+    if shove.teeters() { draw_warning(pen, shove) }
+  }
+
+  for shove in seen.shoves { draw_arrow(pen, shove) }
+
+  box(pen, 125.0, 493.0, 350.0, 25.0, 12.5)
+  fill(pen, "#000000b0")
+  letter(pen, caption(seen.cents, wanted, sight), picture_width / 2.0, 505.0, 17.0, color)
+}
+
+// The edge is marked across the coins that hide it, to show how near their centers are.
+fn draw_edge(pen: CanvasRenderingContext2D) {
+  path(pen, [project(0.0, edge), project(width, edge)].map(end => (end.x, end.y)))
+  dashed_outline(pen, "#2a151280", 1.0)
+}
+
+fn trace_rim(pen: CanvasRenderingContext2D, shove: Shove) {
+  at = project(shove.piece.disk.x, shove.piece.disk.y)
+  oval(pen, at.x, at.y, (shove.piece.coin.radius + 1.0) * at.scale, squash: at.squash)
+}
+
+fn draw_warning(pen: CanvasRenderingContext2D, shove: Shove) {
+  trace_rim(pen, shove)
+  outline(pen, "#1c0d08", 4.5)
+  dashed_outline(pen, "#ffd23f", 3.0)
+}
+
+fn draw_halo(pen: CanvasRenderingContext2D, shove: Shove, color: Str) {
+  trace_rim(pen, shove)
+  outline(pen, "{color}55", 11.0)
+  outline(pen, color, 4.0)
+}
+
+// An arrow runs from a coin's center to where that center will get to.
+fn draw_arrow(pen: CanvasRenderingContext2D, shove: Shove) {
+  from = project(shove.piece.disk.x, shove.piece.disk.y)
+  to = project(shove.to.x, shove.to.y)
+  length = (to.x - from.x).hypot(to.y - from.y)
+  if length < shortest_arrow { return }
+  pen.save()
+  pen.translate(to.x, to.y)
+  pen.rotate((to.y - from.y).atan2(to.x - from.x))
+  path(pen, [(-length, 0.0), (0.0, 0.0)])
+  pen.move_to(-4, -3.5)
+  pen.line_to(0, 0)
+  pen.line_to(-4, 3.5)
+  outline(pen, "#1c0d0870", 3.6)
+  outline(pen, "#ffffff", 1.8)
+  pen.restore()
+}

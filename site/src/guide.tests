@@ -1,0 +1,43 @@
+import test_tabs { wait }
+import ./helpers { aim, canvas, drop_at, open_game, order, text_of }
+
+with test_tabs
+
+test "the guide rings the coin that's sure to fall, in green if it's right and red if it's not" {
+  tab = open_game()
+
+  // This is the bottom of the ring round the quarter that hangs over the edge on the left.
+  (x, y) = (88.0, 476.0)
+  aim(tab, :nickel, 400)
+  wait(500ms)
+  expect text_of(tab, "#forecast") == "Nothing is sure to fall"
+  expect tab.color_at(canvas, x, y).g < 120
+
+  aim(tab, :quarter, 20)
+  wait(500ms)
+  expect text_of(tab, "#forecast") == "At least 25¢ will fall"
+  expect tab.color_at(canvas, x, y).g == 255
+
+  aim(tab, :half, 80)
+  wait(500ms)
+  expect text_of(tab, "#forecast") == "At least 26¢ will fall: too much"
+  expect tab.color_at(canvas, x, y).r == 255
+}
+
+test "a peek tells just what will fall, is spent only once, and lasts for one drop" {
+  tab = open_game()
+  tab.click("Peek, 3 left")
+  tab.press("p")
+  expect tab.is_disabled("Peek, 2 left")
+  aim(tab, :half, 360)
+  expect text_of(tab, "#forecast") == "Nothing will fall"
+  aim(tab, :half, 300)
+  expect text_of(tab, "#forecast") == "Exactly 17¢ will fall"
+  drop_at(tab, :half, 300)
+  expect order(tab) == "Owed 25¢, Fallen 17¢, To go 8¢"
+
+  // A quarter would now be too much, though it's just what the customer was owed at first.
+  expect tab.is_enabled("Peek, 2 left")
+  aim(tab, :nickel, 20)
+  expect text_of(tab, "#forecast") == "At least 25¢ will fall: too much"
+}
