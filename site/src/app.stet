@@ -1,8 +1,12 @@
+import widgets/dialog
 import widgets/shortcuts
 import ./accounts { Accounts }
 import ./controls { Controls }
 import ./counter { Counter }
+import ./header { Header }
 import ./machine { Machine }
+import ./play
+import ./summary { Summary }
 
 view Page() {
   var listener = shortcuts.Listener()
@@ -15,12 +19,14 @@ view Page() {
       }
     }
   >
-    <header><h1>"The Exact Change Pusher"</h1></header>
+    <Header/>
     <Counter/>
     <div class="machine">
       <Machine/>
       <Controls/>
+      if play.phase is :over(ending) { <Summary ending={ending}/> }
     </div>
     <Accounts/>
+    <dialog.ConfirmDialog/>
   </main>
 }

@@ -1,4 +1,5 @@
 // The coins that the machine takes. All money is counted in whole cents.
+import json { Json }
 
 // As with real coins, size doesn't follow value: the dime is the smallest.
 pub table Coin | cents: Size | radius: F64 | label: Str {
@@ -8,6 +9,8 @@ pub table Coin | cents: Size | radius: F64 | label: Str {
   quarter      | 25          | 32.0        | "Quarter"
   half         | 50          | 39.0        | "Half"
 }
+
+pub Coin is Json
 
 pub fn worth(coins: [Coin]) -> Int { coins.sum(coin => coin.cents) }
 

@@ -117,3 +117,5 @@ pub fn Game.receipt(self) -> Receipt? {
 pub fn Game.customer(self) -> Int {
   if @receipt() is none { @receipts.size } else { @receipts.size - 1 }
 }
+
+pub fn Game.exact_count(self) -> Size { @receipts.count(receipt => receipt.is_exact()) }

@@ -1,8 +1,10 @@
 // The shift that's being played, and what the player can do in it.
+import router
 import ./coins { Coin, worth }
 import ./forecast { Forecast, Sight, foresee }
+import ./saved
 import ./shelf { Aim, furthest_aim, notch }
-import ./shift { Shift }
+import ./shift { Move, Shift, ShiftNumber }
 import ./tray { Tray }
 
 // The shelf moves in fixed ticks, so a drop has the same result at any frame rate.
@@ -11,13 +13,14 @@ const tick_ms = 1000.0 / 60.0
 // A customer stays this long to count their change.
 const farewell = 2200ms
 
-pub var current = Shift(1)
+pub var current = saved.resume()
 pub var aim: Aim = furthest_aim / 2
-pub var change_tray = Tray {}
+pub var change_tray = Tray.holding(@current.game.books.change)
 var chosen = Coin.nickel
 
 pub live phase = @current.game.phase
 pub live is_aiming = @phase == :aiming
+pub live is_under_way = not @current.moves.is_empty() and @phase is not :over(_)
 
 // The coin in the chute. Once the chosen kind has run out, it's the first that's left.
 pub live coin = if @current.game.books.stock.has(@chosen) {
@@ -35,6 +38,13 @@ pub live outlook: Forecast? = if @is_aiming {
   none
 }
 
+pub fn start(number: ShiftNumber) {
+  @current = Shift(number)
+  @change_tray = Tray {}
+  saved.keep(@current)
+  router.replace("?shift={number}")
+}
+
 pub fn choose(kind: Coin) {
   if @current.game.books.stock.has(kind) { @chosen = kind }
 }
@@ -47,9 +57,13 @@ pub fn nudge_chute(notches: Int) {
   @aim = (@aim.clamp(margin, furthest_aim - margin) + notches * notch).clamp(0, furthest_aim)
 }
 
-pub fn drop_coin() { _ = @current.play(:drop_coin(@coin, @aim)) }
+fn make_move(move: Move) {
+  if @current.play(move) { saved.keep(@current) }
+}
 
-pub fn peek() { _ = @current.play(:peek) }
+pub fn drop_coin() { make_move(:drop_coin(@coin, @aim)) }
+
+pub fn peek() { make_move(:peek) }
 
 fn tick() {
   if @phase == :pushing {
@@ -80,4 +94,10 @@ task see_customer_off {
   await sleep(farewell)
   @change_tray = Tray {}
   @current.call_next()
+}
+
+task record_result {
+  run while @phase is :over(_)
+
+  saved.keep_best(@current.number, @current.game.exact_count())
 }

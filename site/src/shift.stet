@@ -1,4 +1,5 @@
 // A shift is one game, dealt from its number. Its list of moves is enough to play it again.
+import json { Json }
 import ./coins { Coin }
 import ./dealer
 import ./game { Game }
@@ -10,6 +11,7 @@ pub const peeks_per_shift = 3
 pub type ShiftNumber = Int where 1 <= it <= 9999
 
 pub type Move = drop_coin(coin: Coin, aim: Aim) | peek
+pub Move is Json
 
 pub type Shift {
   pub readonly number: ShiftNumber,

@@ -1,0 +1,44 @@
+// The title, and the buttons that change the shift.
+import icons { Icon }
+import widgets/dialog
+import ./play
+import ./shift { ShiftNumber }
+
+action change_shift(number: ShiftNumber) {
+  skip if running
+
+  if play.is_under_way {
+    is_sure = await dialog.confirm(
+      "Give up this shift?",
+      detail: "The shelf and your reserve will start afresh.",
+      accept: "Give it up",
+      decline: "Keep playing",
+    )
+    if not is_sure { return }
+  }
+
+  play.start(number)
+}
+
+pub view Header() {
+  <header>
+    <h1>"The Exact Change Pusher"</h1>
+    <ShiftButton step={-1} label="Previous shift"><Icon name={icons.chevron_left}/></ShiftButton>
+    <b id="shift">"Shift {play.current.number}"</b>
+    <ShiftButton step={1} label="Next shift"><Icon name={icons.chevron_right}/></ShiftButton>
+    <ShiftButton step={0} label="Start over"><Icon name={icons.rotate_ccw}/></ShiftButton>
+  </header>
+}
+
+view ShiftButton(step: Int, label: Str, children: view()) {
+  live target = ShiftNumber.of(play.current.number + step)
+
+  <button
+    class="ghost icon"
+    aria-label={label}
+    disabled={@target is none}
+    on.click={if @target is some(number) { change_shift(number) }}
+  >
+    children()
+  </button>
+}

@@ -1,0 +1,24 @@
+.summary {
+  position: absolute;
+  inset: 12% 9% auto;
+  display: grid;
+  justify-items: center;
+  gap: 10px;
+  padding: 26px 14px;
+  border: 2px solid var(--brass);
+  border-radius: 18px;
+  background: #1d1114f2;
+  box-shadow: 0 16px 50px #000c;
+  text-align: center;
+  animation: appear 0.5s;
+}
+
+h2 { margin: 0; color: var(--brass); font-size: clamp(1.2rem, 4vw, 1.9rem) }
+p { margin: 0 }
+.row { justify-content: center; margin-top: 8px }
+.stars { color: #ffffff26; font-size: clamp(1.5rem, 5vw, 2.3rem); line-height: 1.2; letter-spacing: 3px }
+.won { color: #ffd75e; text-shadow: 0 0 14px #ffb62e99 }
+
+@keyframes appear {
+  from { opacity: 0 }
+}

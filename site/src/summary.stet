@@ -1,0 +1,39 @@
+// How a shift went, shown over the machine once it has ended.
+import ./coins { money }
+import ./game { Ending, customer_count }
+import ./play
+import ./saved
+import ./shift { ShiftNumber }
+
+table headline(ending: Ending, is_perfect: Bool) -> Str {
+  :all_served     | true  => "A perfect shift!"
+  :all_served     | false => "Everyone is served"
+  :reserve_broken | _     => "Your reserve is gone"
+  :out_of_coins   | _     => "You're out of coins"
+}
+
+pub view Summary(ending: Ending) {
+  live number = play.current.number
+  live exact = play.current.game.exact_count()
+
+  <section class="summary" aria-label="End of the shift">
+    <h2>{headline(ending, @exact == customer_count)}</h2>
+    <div class="stars" aria-hidden="true">
+      for place in 0..customer_count {
+        <span class.won={play.current.game.receipts.get(place)?.is_exact() == true}>"★"</span>
+      }
+    </div>
+    <p>
+      "{@exact} of {customer_count} paid exactly, with {money(play.current.game.books.reserve)} in reserve."
+    </p>
+    if saved.best(@number) is some(best) and best > @exact {
+      <p>"Your best on this shift is {best}."</p>
+    }
+    <div class="row">
+      <button autofocus on.click={play.start(@number)}>"Try it again"</button>
+      if ShiftNumber.of(@number + 1) is some(next) {
+        <button class="primary" on.click={play.start(next)}>"On to shift {next}"</button>
+      }
+    </div>
+  </section>
+}

@@ -1,0 +1,48 @@
+import test_tabs { BrowserTab, css, wait }
+import ./helpers { drop_at, full_stock, open_game, order, stock, text_of }
+import ./shift { Shift }
+
+with test_tabs
+
+// Follows the dealer's own drops through the first shift.
+fn play_perfectly(tab: BrowserTab) {
+  var model = Shift(1)
+  while model.game.phase == :aiming {
+    served = model.game.receipts.size
+    for (coin, aim) in copy model.order.drops {
+      if model.game.receipts.size > served { break }
+      drop_at(tab, coin, aim)
+      _ = model.play(:drop_coin(coin, aim))
+      model.skip_ahead()
+    }
+
+    wait(2500ms)
+  }
+}
+
+fn cause_avalanches(tab: BrowserTab) {
+  for _ in 0..24 {
+    if tab.count(css(".summary")) == 1 { return }
+    for key in ["4", "5", "down"] { tab.press(key) }
+    wait(4500ms)
+  }
+}
+
+test "a perfect shift earns eight stars, and stays the best after a bad one" {
+  set_time_limit(120s)
+  tab = open_game()
+  play_perfectly(tab)
+  expect text_of(tab, ".summary h2") == "A perfect shift!" and tab.count(css(".won")) == 8
+  expect text_of(tab, ".summary p") == "8 of 8 paid exactly, with 75¢ in reserve."
+  expect text_of(tab, ".total dd") == "$7.07" and tab.is_disabled("Drop")
+
+  tab.click("Try it again")
+  expect stock(tab) == full_stock and order(tab) == "Owed 25¢, Fallen 0¢, To go 25¢"
+  tab.reload()
+  cause_avalanches(tab)
+  expect text_of(tab, ".summary h2") == "Your reserve is gone" and text_of(tab, "#reserve") == "0¢"
+  expect tab.is_visible("Your best on this shift is 8.")
+
+  tab.click("On to shift 2")
+  expect text_of(tab, "#shift") == "Shift 2" and text_of(tab, "#reserve") == "35¢"
+}
