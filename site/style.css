@@ -28,6 +28,7 @@ main {
   grid-template:
     "header header header" auto
     "counter machine accounts" auto
+    "legend machine accounts" 1fr
     / minmax(230px, 290px) minmax(0, var(--machine-width)) minmax(230px, 290px);
   justify-content: center;
   align-items: start;
@@ -71,10 +72,11 @@ canvas {
 
 @media (max-width: 940px) {
   main {
-    grid-template: "header" "counter" "machine" "accounts" / minmax(0, 560px);
+    grid-template: "header" "counter" "machine" "legend" "accounts" / minmax(0, 560px);
     gap: 10px;
     padding: 8px 10px 24px;
   }
 
-  h1 { font-size: 1rem }
+  main > header { flex-wrap: wrap; justify-content: center; row-gap: 0 }
+  h1 { flex-basis: 100%; font-size: 1.1rem; text-align: center }
 }

@@ -1,9 +1,11 @@
 import widgets/dialog
 import widgets/shortcuts
+import widgets/tooltips
 import ./accounts { Accounts }
 import ./controls { Controls }
 import ./counter { Counter }
 import ./header { Header }
+import ./help { Legend }
 import ./machine { Machine }
 import ./play
 import ./summary { Summary }
@@ -26,7 +28,9 @@ view Page() {
       <Controls/>
       if play.phase is :over(ending) { <Summary ending={ending}/> }
     </div>
+    <Legend/>
     <Accounts/>
+    <tooltips.Tooltips/>
     <dialog.ConfirmDialog/>
   </main>
 }

@@ -1,8 +1,36 @@
-import test_tabs { css, open_tab }
+import test_tabs { css, wait }
+import ./helpers { canvas, full_stock, open_game, stock, text_of }
 
-test "the page shows the machine" with test_tabs {
-  tab = open_tab("/")
-  expect tab.texts(css("h1")) == ["The Exact Change Pusher"]
-  felt = tab.color_at(css("canvas"), 150.0, 185.0)
+with test_tabs
+
+test "the page shows the machine" {
+  tab = open_game()
+  expect text_of(tab, "h1") == "The Exact Change Pusher"
+  felt = tab.color_at(canvas, 150.0, 185.0)
   expect felt.g > 2 * felt.r
+  expect tab.name_of(canvas)
+    == "A shelf of 45 coins. Over the edge, from the left: 25¢, 1¢, 50¢, 5¢, 1¢."
+}
+
+test "no key drops a coin while the instructions are open" {
+  tab = open_game()
+  tab.click("How to play")
+  tab.press("down")
+  tab.click("Got it")
+  expect stock(tab) == full_stock
+  tab.press("down")
+  expect stock(tab) != full_stock
+}
+
+test "on a phone, the order and the Drop button are on one screen" {
+  tab = open_game()
+  tab.resize(360, 740)
+  expect not tab.overflows_horizontally(css("html"))
+  button = tab.bounding_box("Drop")
+  expect button.y + button.height <= 740.0
+}
+
+test "the page survives random use" {
+  set_time_limit(180s)
+  open_game().run_random_steps(40)
 }

@@ -11,13 +11,17 @@ pub view Counter() {
   live receipt = play.current.game.receipt()
   live mood = mood_after(@receipt)
   live owed = play.current.game.owed
+  live par = play.current.order.drops.size
   live fallen = @receipt?.paid else worth(play.current.game.books.change)
 
   <section class="counter {@mood.name}" aria-label="Customer">
     <div class="portrait" key={@customer.name}><Portrait customer={@customer} mood={@mood}/></div>
     <hgroup>
       <h2>{@customer.title}</h2>
-      <p>"Customer {@place + 1} of {customer_count}"</p>
+      <p>
+        "{@place + 1} of {customer_count}"
+        if @par > 0 { " · Par {@par}" }
+      </p>
     </hgroup>
     <dl id="order">
       <div class="owed"><dt>"Owed"</dt><dd>{money(@owed)}</dd></div>

@@ -14,7 +14,7 @@ test "exact change pleases a customer, and the next one finds the tray empty" {
   expect gold.r > 200 and gold.g > 160 and gold.b < 110
 
   wait(3s)
-  expect text_of(tab, ".counter hgroup") == "Pip Customer 2 of 8"
+  expect text_of(tab, ".counter hgroup") == "Pip 2 of 8 · Par 2"
   expect order(tab).contains("Fallen 0¢") and tab.color_at(canvas, 300.0, 549.0).r < 60
 }
 

@@ -1,6 +1,7 @@
-// The title, and the buttons that change the shift.
+// The title, and the buttons beside it.
 import icons { Icon }
 import widgets/dialog
+import ./help { Help }
 import ./play
 import ./shift { ShiftNumber }
 
@@ -21,13 +22,24 @@ action change_shift(number: ShiftNumber) {
 }
 
 pub view Header() {
+  var shows_help = false
+
   <header>
     <h1>"The Exact Change Pusher"</h1>
     <ShiftButton step={-1} label="Previous shift"><Icon name={icons.chevron_left}/></ShiftButton>
     <b id="shift">"Shift {play.current.number}"</b>
     <ShiftButton step={1} label="Next shift"><Icon name={icons.chevron_right}/></ShiftButton>
     <ShiftButton step={0} label="Start over"><Icon name={icons.rotate_ccw}/></ShiftButton>
+    <button
+      class="ghost icon"
+      aria-label="How to play"
+      data-tip="How to play"
+      on.click={@shows_help = true}
+    >
+      <Icon name={icons.circle_question_mark}/>
+    </button>
   </header>
+  if @shows_help { <Help on.close={@shows_help = false}/> }
 }
 
 view ShiftButton(step: Int, label: Str, children: view()) {
@@ -36,6 +48,7 @@ view ShiftButton(step: Int, label: Str, children: view()) {
   <button
     class="ghost icon"
     aria-label={label}
+    data-tip={label}
     disabled={@target is none}
     on.click={if @target is some(number) { change_shift(number) }}
   >

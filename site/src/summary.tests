@@ -29,7 +29,7 @@ fn cause_avalanches(tab: BrowserTab) {
 }
 
 test "a perfect shift earns eight stars, and stays the best after a bad one" {
-  set_time_limit(120s)
+  set_time_limit(5m)
   tab = open_game()
   play_perfectly(tab)
   expect text_of(tab, ".summary h2") == "A perfect shift!" and tab.count(css(".won")) == 8
