@@ -4,6 +4,7 @@ import widgets/dialog
 import ./help { Help }
 import ./play
 import ./shift { ShiftNumber }
+import ./sound
 
 action change_shift(number: ShiftNumber) {
   skip if running
@@ -37,6 +38,15 @@ pub view Header() {
       on.click={@shows_help = true}
     >
       <Icon name={icons.circle_question_mark}/>
+    </button>
+    <button
+      class="ghost icon"
+      aria-label="Sound"
+      data-tip="Sound"
+      aria-pressed={sound.is_on}
+      on.click={sound.toggle()}
+    >
+      <Icon name={if sound.is_on { icons.volume_2 } else { icons.volume_x }}/>
     </button>
   </header>
   if @shows_help { <Help on.close={@shows_help = false}/> }

@@ -3,8 +3,9 @@ import router
 import ./coins { Coin, worth }
 import ./forecast { Forecast, Sight, foresee }
 import ./saved
-import ./shelf { Aim, furthest_aim, notch }
+import ./shelf { Aim, furthest_aim, landed_tick, notch }
 import ./shift { Move, Shift, ShiftNumber }
+import ./sound
 import ./tray { Tray }
 
 // The shelf moves in fixed ticks, so a drop has the same result at any frame rate.
@@ -58,7 +59,12 @@ pub fn nudge_chute(notches: Int) {
 }
 
 fn make_move(move: Move) {
-  if @current.play(move) { saved.keep(@current) }
+  if not @current.play(move) { return }
+  saved.keep(@current)
+  if move is :drop_coin(dropped, _) {
+    sound.wake()
+    sound.clink(dropped, delay: F64(landed_tick) * tick_ms / 1000.0)
+  }
 }
 
 pub fn drop_coin() { make_move(:drop_coin(@coin, @aim)) }
@@ -68,9 +74,10 @@ pub fn peek() { make_move(:peek) }
 fn tick() {
   if @phase == :pushing {
     for piece in @current.tick() { @change_tray.add(piece) }
+    if @current.game.receipt() is some(receipt) { sound.jingle(receipt.is_exact()) }
   }
 
-  _ = @change_tray.tick()
+  for landed in @change_tray.tick() { sound.clink(landed) }
 }
 
 task run_machine {
