@@ -70,13 +70,18 @@ canvas {
   -webkit-tap-highlight-color: transparent;
 }
 
+/* On a phone the accounts are below the fold, so the header repeats the reserve. */
+.phone-reserve { display: none; margin-right: auto; color: var(--mint) }
+
 @media (max-width: 940px) {
+  .phone-reserve { display: block }
+
   main {
     grid-template: "header" "counter" "machine" "legend" "accounts" / minmax(0, 560px);
     gap: 10px;
     padding: 8px 10px 24px;
   }
 
-  main > header { flex-wrap: wrap; justify-content: center; row-gap: 0 }
+  main > header { flex-wrap: wrap; justify-content: center; gap: 0 }
   h1 { flex-basis: 100%; font-size: 1.1rem; text-align: center }
 }

@@ -65,7 +65,7 @@ fn holdings(state: Game) -> List<(Text, Int)> {
   [
     ("Shelf", state.shelf.cents()),
     ("Coins to drop", worth(state.books.stock)),
-    ("Change tray", worth(state.books.change)),
+    ("Fallen, not yet paid", worth(state.books.change)),
     ("Paid to customers", state.books.paid_out),
     ("Repaid to the house", state.books.house),
     ("Reserve", state.books.reserve),

@@ -6,7 +6,8 @@ with test_tabs
 test "the accounts follow each cent through an overpaid order, and the total never moves" {
   tab = open_game()
   expect text_of(tab, "#audit dt")
-    == "Shelf, Coins to drop, Change tray, Paid to customers, Repaid to the house, Reserve, Total"
+    == "Shelf, Coins to drop, Fallen, not yet paid, Paid to customers, "
+      + "Repaid to the house, Reserve, Total"
   expect text_of(tab, "#audit dd") == "$4.00, $2.72, 0¢, 0¢, 0¢, 35¢, $7.07"
   drop_at(tab, :nickel, 220)
   expect text_of(tab, "#audit dd") == "$4.04, $2.67, 1¢, 0¢, 0¢, 35¢, $7.07"

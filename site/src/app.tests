@@ -1,4 +1,4 @@
-import test_tabs { css, wait }
+import test_tabs { css }
 import ./helpers { canvas, full_stock, open_game, stock, text_of }
 
 with test_tabs
@@ -22,12 +22,13 @@ test "no key drops a coin while the instructions are open" {
   expect stock(tab) != full_stock
 }
 
-test "on a phone, the order and the Drop button are on one screen" {
+test "on a phone, the reserve, the order and the Drop button are on one screen" {
   tab = open_game()
   tab.resize(360, 740)
   expect not tab.overflows_horizontally(css("html"))
   button = tab.bounding_box("Drop")
   expect button.y + button.height <= 740.0
+  expect tab.is_visible("Reserve 35¢")
 }
 
 test "the page survives random use" {

@@ -1,5 +1,5 @@
 import test_tabs { wait }
-import ./helpers { canvas, full_stock, open_game, stock }
+import ./helpers { canvas, drop_at, full_stock, open_game, stock }
 
 with test_tabs
 
@@ -50,4 +50,14 @@ test "the keys choose, aim and drop, and a held key drops only once" {
   expect tab.is_enabled("Drop")
   tab.key_repeat("down")
   expect stock(tab) == "×7 ×6 ×5 ×3 ×2"
+}
+
+test "once a kind of coin runs out, the chute holds another" {
+  tab = open_game()
+  for _ in 0..2 { drop_at(tab, :half, 420) }
+  wait(3s)
+  expect tab.is_disabled("Half, 0 left")
+  expect tab.attribute("Penny, 7 left", "aria-pressed") == "true"
+  tab.click("Drop")
+  expect stock(tab) == "×6 ×6 ×6 ×3 ×0"
 }

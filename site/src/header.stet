@@ -1,6 +1,7 @@
 // The title, and the buttons beside it.
 import icons { Icon }
 import widgets/dialog
+import ./coins { money }
 import ./help { Help }
 import ./play
 import ./shift { ShiftNumber }
@@ -27,6 +28,7 @@ pub view Header() {
 
   <header>
     <h1>"The Exact Change Pusher"</h1>
+    <b class="phone-reserve">"Reserve {money(play.current.game.books.reserve)}"</b>
     <ShiftButton step={-1} label="Previous shift"><Icon name={icons.chevron_left}/></ShiftButton>
     <b id="shift">"Shift {play.current.number}"</b>
     <ShiftButton step={1} label="Next shift"><Icon name={icons.chevron_right}/></ShiftButton>

@@ -25,7 +25,7 @@ pub view Help(on.close) {
     <div class="help">
       <h2 tabindex="-1" autofocus>"How to play"</h2>
       <p>
-        "{customer_count} customers want their change. Each coin that you drop gets one push from the wall, "
+        "A shift has {customer_count} customers. Each coin that you drop gets one push from the wall, "
         "and a bigger coin shoves the pile further. A coin falls when its center passes the edge."
       </p>
       <p>
