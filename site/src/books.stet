@@ -52,6 +52,7 @@ pub fn Books.settle(edit self, owed: Int) -> Receipt {
   // The excess comes out of the reserve, as far as that goes.
   claim result.charge == min(result.paid - owed, old @reserve)
   claim @reserve == old @reserve - result.charge + result.tip
+  claim 0 <= result.tip <= 5
 
   // Exact change never costs the player anything, and an avalanche never pays.
   claim if result.paid == owed { @reserve > old @reserve } else { result.tip == 0 }
