@@ -10,6 +10,7 @@
   --mint: #86e8b9;
   --coral: #ff9884;
   --panel: #271a1c;
+  --side-width: min(22.5vw, 290px);
 
   /* The machine is as large as it can be with its buttons still in the window. */
   --machine-width: clamp(400px, (100dvh - 180px) * 600 / 620, 780px);
@@ -29,7 +30,7 @@ main {
     "header header header" auto
     "counter machine accounts" auto
     "legend machine accounts" 1fr
-    / minmax(230px, 290px) minmax(0, var(--machine-width)) minmax(230px, 290px);
+    / var(--side-width) minmax(0, var(--machine-width)) var(--side-width);
   justify-content: center;
   align-items: start;
   gap: 12px 24px;

@@ -8,9 +8,9 @@
 
 .controls > button { flex: 1 1 auto; height: 48px }
 .peek { border: 1px solid #a5762a; background: #0004; color: var(--cream) }
-.drop { padding-inline: 22px; font: bold 1.15rem var(--font-heading) }
+.drop { padding-inline: 16px; font: bold 1.15rem var(--font-heading) }
 
-.stock { display: flex; flex: 6 1 290px; gap: 2px }
+.stock { display: flex; flex: 6 1 220px; gap: 2px }
 
 .stock button {
   display: grid;
@@ -42,3 +42,7 @@
 .dime { background: linear-gradient(#7db8e3, #dcf3ff) }
 .quarter { background: linear-gradient(#deab33, #ffec9e) }
 .half { background: linear-gradient(#bd84c9, #f6d6f5) }
+
+@media (max-width: 480px) {
+  .stock { flex-basis: 100% }
+}
