@@ -61,3 +61,12 @@ test "once a kind of coin runs out, the chute holds another" {
   tab.click("Drop")
   expect stock(tab) == "×6 ×6 ×6 ×3 ×0"
 }
+
+test "the wall is drawn out over the felt, and then goes home" {
+  tab = open_game()
+  tab.click("Drop")
+  wait(1s)
+  expect tab.color_at(canvas, 150.0, 185.0).r > 100
+  wait(1s)
+  expect tab.color_at(canvas, 150.0, 185.0).r < 30
+}

@@ -41,3 +41,14 @@ test "a peek tells just what will fall, is spent only once, and lasts for one dr
   aim(tab, :nickel, 20)
   expect text_of(tab, "#forecast") == "At least 25¢ will fall: too much"
 }
+
+test "a coin on the brink has a dotted ring, which goes when the aim leaves it alone" {
+  at = each(220, 400)
+  tab = open_game()
+  aim(tab, :nickel, at)
+  wait(500ms)
+
+  // This runs along the bottom of the penny that's second from the left on the edge.
+  rim = List.filled_by(12, i => tab.color_at(canvas, 207.0 + F64(i), 469.0))
+  expect rim.any(color => color.r > 240 and color.g > 190 and color.b < 90) == (at == 220)
+}

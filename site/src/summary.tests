@@ -46,3 +46,14 @@ test "a perfect shift earns eight stars, and stays the best after a bad one" {
   tab.click("On to shift 2")
   expect text_of(tab, "#shift") == "Shift 2" and text_of(tab, "#reserve") == "35¢"
 }
+
+test "an order that was overpaid earns no star, even though the reserve covered it" {
+  set_time_limit(2m)
+  tab = open_game()
+  drop_at(tab, :nickel, 80)
+  cause_avalanches(tab)
+  outcomes = tab.texts(css("#queue b"))
+  exact = outcomes.count(outcome => outcome.ends_with("exactly"))
+  expect outcomes[0] == "1¢ over" and tab.count(css(".won")) == exact
+  expect text_of(tab, ".summary p").starts_with("{exact} of 8 paid exactly")
+}
