@@ -21,9 +21,16 @@ const grip = 0.02
 // `dx` and `dy` are how far the disk moved in the last tick. `turn` is in radians.
 pub data Disk { x: F64, y: F64, radius: F64, dx: F64 = 0.0, dy: F64 = 0.0, turn: F64 = 0.0 }
 
+pub fn Disk.halted(self) -> Disk { Disk { ..self, dx: 0.0, dy: 0.0 } }
+
 // Returns the disks one tick later, with the wall's face at `wall`.
 pub fn slide(disks: [Disk], wall: F64) -> List<Disk> {
   claim result.size == disks.size
+
+  // A disk that the tick leaves as it was has no speed left.
+  claim every i, disk in disks {
+    if result[i] == disk { disk.dx == 0.0 and disk.dy == 0.0 }
+  }
 
   var moved = disks.map(coast)
   pairs = neighbors(moved)
@@ -86,7 +93,7 @@ fn Disk.confine(edit self, wall: F64) {
 
 fn with_friction(before: Disk, after: Disk) -> Disk {
   (dx, dy) = (after.x - before.x, after.y - before.y)
-  if dx * dx + dy * dy < grip * grip { return Disk { ..before, dx: 0.0, dy: 0.0 } }
+  if dx * dx + dy * dy < grip * grip { return before.halted() }
 
   // A disk that's shouldered sideways rolls a little against its neighbor.
   Disk { ..after, dx, dy, turn: before.turn + 0.4 * dx / before.radius }

@@ -18,7 +18,7 @@ pub const landed_tick = 14
 const furthest_tick = 64
 const home_tick = 86
 
-// If coins were still creeping this long after the drop, a brake would stop them.
+// Once in a long while, a wedged coin never stops trembling. A brake stops it at this tick.
 pub const brake_tick = 240
 
 // A coin on the shelf. Its id lets a forecast say which coin it means.
@@ -27,6 +27,11 @@ pub data Piece { id: Int, coin: Coin, disk: Disk }
 pub fn Piece.is_past_edge(self) -> Bool { @disk.y > edge }
 
 pub fn value(pieces: [Piece]) -> Int { pieces.sum(piece => piece.coin.cents) }
+
+// Which coin is where.
+pub spec fn layout(pieces: [Piece]) -> [(Int, Coin, F64, F64)] {
+  pieces.map(piece => (piece.id, piece.coin, piece.disk.x, piece.disk.y))
+}
 
 // `stroke` counts the ticks since the last drop, and is none once everything has stopped.
 pub type Shelf {
@@ -38,6 +43,10 @@ pub type Shelf {
   // No coin whose center has passed the edge outlasts a tick.
   claim if @stroke != 0 {
     every piece in @pieces { not (piece.disk.y > edge) }
+  }
+  // A still shelf has no coin that's frozen in mid-glide.
+  claim if @stroke is none {
+    every piece in @pieces { piece.disk.dx == 0.0 and piece.disk.dy == 0.0 }
   }
 
 pub fn Shelf.new() -> Shelf { Shelf {} }
@@ -68,6 +77,7 @@ pub fn landing(coin: Coin, aim: Int) -> (F64, F64) {
 pub fn Shelf.place(edit self, coin: Coin, at: (F64, F64)) {
   claim @cents() == old @cents() + coin.cents
   claim @stroke == 0
+  claim identical(layout(@pieces), layout(old @pieces) + [(old @next_id, coin, at.0, at.1)])
 
   @pieces.push(Piece { id: @next_id, coin, disk: Disk { x: at.0, y: at.1, radius: coin.radius } })
   @next_id += 1
@@ -81,18 +91,31 @@ pub fn Shelf.tick(edit self) -> List<Piece> {
   // A coin falls only when its center has passed the edge.
   claim every piece in result { piece.disk.y > edge }
 
-  // The shelf is still only after a whole tick in which no coin moved, and then it stays so.
-  claim if @is_still() { identical(@pieces, old @pieces) and result.is_empty() }
-  claim if old @is_still() { @is_still() }
-
-  // The wall is home by then. Until then the count goes up, so every stroke ends.
+  // The shelf becomes still just when the wall is home and the physics would move no coin, or else
+  // when it's braked. Until then the count goes up, so every stroke ends.
+  spec next = slid(old @pieces, old @wall())
   claim if old @stroke is some(before) {
-    if @is_still() { before >= home_tick } else { @stroke == before + 1 }
+    @is_still() == (before == brake_tick or (before >= home_tick and next == old @pieces))
   }
+
+  claim if old @stroke is some(before) and not @is_still() { @stroke == before + 1 }
+
+  // Before that, no move is thrown away, and the coins that fall are just those past the edge.
+  claim if not @is_still() {
+    identical(@pieces, next.filter(piece => not (piece.disk.y > edge)))
+      and identical(result, next.filter(piece => piece.disk.y > edge))
+  }
+
+  // In the last tick the wall is back, and every coin stays where it is. Then nothing changes.
+  claim if @is_still() { old @wall() == 0.0 and result.is_empty() }
+  claim if @is_still() { identical(layout(@pieces), layout(old @pieces)) }
+
+  claim if old @is_still() { identical(self, old self) }
 
   tick = @stroke else return []
   moved = slid(@pieces, @wall())
   if tick == brake_tick or (tick >= home_tick and moved == @pieces) {
+    @pieces = halted(@pieces)
     @stroke = none
     return []
   }
@@ -105,15 +128,34 @@ pub fn Shelf.tick(edit self) -> List<Piece> {
 fn slid(pieces: [Piece], wall: F64) -> List<Piece> {
   claim value(result) == value(pieces)
 
+  // They're the same coins, each where the physics puts it.
+  spec after = physics.slide(pieces.map(piece => piece.disk), wall)
+  claim result.size == pieces.size
+  claim every i, piece in pieces { identical(result[i], Piece { ..piece, disk: after[i] }) }
+
   disks = physics.slide(pieces.map(piece => piece.disk), wall)
   var moved = List<Piece>()
   for i, piece in pieces { moved.push(Piece { ..piece, disk: disks[i] }) }
   moved
 }
 
+fn halted(pieces: [Piece]) -> List<Piece> {
+  claim value(result) == value(pieces)
+
+  pieces.map(piece => Piece { ..piece, disk: piece.disk.halted() })
+}
+
 // Runs the rest of the stroke at once, and returns the coins that fell.
 pub fn Shelf.finish_stroke(edit self) -> List<Piece> {
+  claim terminates
+  claim @is_still() and @cents() + value(result) == old @cents()
+
   var fallen = List<Piece>()
-  while not @is_still() { fallen.append(@tick()) }
+  while not @is_still() {
+    decreases if @stroke is some(tick) { brake_tick + 1 - tick } else { 0 }
+
+    fallen.append(@tick())
+  }
+
   fallen
 }

@@ -45,5 +45,25 @@ test "a shelf isn't still while a coin is gliding, though the wall is home" {
   expect value(shelf.finish_stroke()) == 10
 }
 
+test "a shelf isn't still while a coin is sliding sideways, or is squeezed by another" {
+  var sliding = shelf_with(:dime, 200.0), squeezed = shelf_with(:dime, 200.0)
+  sliding.pieces[0].disk.dx = 0.05
+  squeezed.place(:dime, (237.0, 200.0))
+  for moving in [sliding, squeezed] {
+    var shelf = Shelf { ..moving, stroke: home_tick }
+    _ = shelf.tick()
+    expect not shelf.is_still() and shelf.pieces[0].disk.x != 200.0
+  }
+}
+
+test "the brake takes away a coin's speed, so it doesn't glide on at the next drop" {
+  var shelf = shelf_with(:dime, 329.0)
+  shelf.stroke = brake_tick
+  shelf.pieces[0].disk.dy = 8.0
+  expect shelf.tick().is_empty() and shelf.is_still()
+  shelf.place(:dime, landing(:dime, 0))
+  expect shelf.finish_stroke().is_empty() and shelf.pieces[0].disk.y == 329.0
+}
+
 expect landing(:half, -5) == (39.0, 40.0)
 expect landing(:dime, 440) == (421.0, 40.0)
