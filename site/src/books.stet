@@ -34,6 +34,7 @@ pub fn Books.withdraw(edit self, coin: Coin) -> Bool {
   claim result == old @stock.has(coin)
   claim if result { @cents() == old @cents() - coin.cents } else { identical(self, old self) }
   claim identical(self, Books { ..old self, stock: @stock })
+  claim if result { is_permutation(@stock + [coin], old @stock) }
 
   at = @stock.find(coin) else return false
   _ = @stock.remove(at)
@@ -52,7 +53,15 @@ pub fn Books.settle(edit self, owed: Int) -> Receipt {
   // The excess comes out of the reserve, as far as that goes.
   claim result.charge == min(result.paid - owed, old @reserve)
   claim @reserve == old @reserve - result.charge + result.tip
-  claim 0 <= result.tip <= 5
+  claim result.tip == if result.paid == owed { min(5, owed) } else { 0 }
+
+  // The house gets just what the reserve lost, and the customer all that fell but the tip.
+  claim @house == old @house + result.charge
+  claim @paid_out == old @paid_out + result.paid - result.tip
+
+  // No customer leaves more than a tip short, and the house never gains more than the excess.
+  claim @paid_out - old @paid_out >= owed - 5
+  claim 0 <= @house - old @house <= worth(old @change) - owed
 
   // Exact change never costs the player anything, and an avalanche never pays.
   claim if result.paid == owed { @reserve > old @reserve } else { result.tip == 0 }

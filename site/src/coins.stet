@@ -12,6 +12,12 @@ pub table Coin | cents: Size | radius: F64 | label: Str {
 
 pub Coin is Json
 
+// Every sum in the other claims rests on these.
+pub proof fn coins_have_their_face_values() {
+  claim Coin.penny.cents == 1 and Coin.nickel.cents == 5 and Coin.dime.cents == 10
+  claim Coin.quarter.cents == 25 and Coin.half.cents == 50
+}
+
 pub fn worth(coins: [Coin]) -> Int { coins.sum(coin => coin.cents) }
 
 // Writes an amount as a price tag would, such as "37¢" or "$1.05".

@@ -31,11 +31,19 @@ pub type Game {
   // The player is never left to aim with no coin to drop.
   claim if @phase is :aiming | :settled { not @books.stock.is_empty() }
   claim @receipts.size < customer_count or (@receipts.size == customer_count and @phase is :over(_))
+  // The customers' tray and the house's hold just what the receipts say.
+  claim @books.paid_out == @receipts.sum(receipt => receipt.paid - receipt.tip)
+  claim @books.house == @receipts.sum(receipt => receipt.charge)
+  // No customer is sent away with less than they were owed having fallen.
+  claim every receipt in @receipts { receipt.paid >= receipt.owed }
 
 pub spec fn Game.total(self) -> Int { value(@shelf.pieces) + @books.cents() }
 
 pub fn Game.new(take shelf: Shelf, take stock: List<Coin>, reserve: Size, owed: Owed) -> Game {
   require shelf.is_still() and not stock.is_empty()
+  claim identical(result.shelf, shelf) and result.owed == owed and result.phase == :aiming
+  claim result.books.stock == stock and result.books.reserve == reserve
+  claim result.books.change.is_empty() and result.receipts.is_empty()
 
   opening_total = shelf.cents() + worth(stock) + reserve
   Game { shelf, books: Books(stock, reserve), owed, opening_total }
