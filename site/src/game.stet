@@ -18,6 +18,8 @@ pub type Game {
   pub readonly owed: Owed,
   pub readonly receipts: List<Receipt> = [],
   pub readonly phase: Phase = :aiming,
+  // The phase can't say this once the coins have run out, since the last may have paid an order.
+  pub readonly is_served: Bool = false,
   opening_total: Int,
 }
   // The total across the shelf, the trays and the reserve never changes.
@@ -27,7 +29,10 @@ pub type Game {
   // A customer who has their change is never kept waiting once it has stopped.
   claim @phase == :pushing or worth(@books.change) < @owed
   // Nobody gets change that fell for the customer before.
-  claim if @phase == :settled { @books.change.is_empty() }
+  claim if @is_served { @books.change.is_empty() }
+  // A customer counts as served from when their order is settled until the next one is called.
+  claim if @is_served { @phase != :pushing and @receipts.last()?.owed == @owed }
+  claim if @phase is not :over(:out_of_coins) { @is_served == (@phase is :settled | :over(_)) }
   // The player is never left to aim with no coin to drop.
   claim if @phase is :aiming | :settled { not @books.stock.is_empty() }
   claim @receipts.size < customer_count or (@receipts.size == customer_count and @phase is :over(_))
@@ -81,6 +86,11 @@ pub fn Game.tick(edit self) -> List<Piece> {
       and @books.reserve == old @books.reserve
   }
 
+  // The customer is given the receipt for their own order, whether or not the game goes on.
+  claim if old @phase == :pushing {
+    @receipt() == if @receipts.size > old @receipts.size { @receipts.last() } else { none }
+  }
+
   if @phase != :pushing { return [] }
   fallen = @shelf.tick()
   @books.add_change(fallen.map(piece => piece.coin))
@@ -88,6 +98,7 @@ pub fn Game.tick(edit self) -> List<Piece> {
 
   receipt = if worth(@books.change) >= @owed { some(@books.settle(@owed)) } else { none }
   if receipt is some(settled) { @receipts.push(settled) }
+  @is_served = receipt is not none
   @phase = phase_at_rest(receipt, @receipts.size, @books.stock.size)
   fallen
 }
@@ -102,27 +113,26 @@ fn phase_at_rest(receipt: Receipt?, served: Int, coins_left: Int) -> Phase {
 // Brings up the next customer. It does nothing unless the last one's order has been settled.
 pub fn Game.call_next(edit self, owed: Owed) {
   claim if old @phase == :settled {
-    identical(self, Game { ..old self, owed, phase: :aiming })
+    identical(self, Game { ..old self, owed, phase: :aiming, is_served: false })
   } else {
     identical(self, old self)
   }
 
   if @phase != :settled { return }
   @owed = owed
+  @is_served = false
   @phase = :aiming
 }
 
 // The receipt of the customer at the counter, if their order has been settled.
 pub fn Game.receipt(self) -> Receipt? {
-  if @phase is :settled | :over(:all_served) | :over(:reserve_broken) {
-    @receipts.last()
-  } else {
-    none
-  }
+  if @is_served { @receipts.last() } else { none }
 }
 
 // The place in the queue of the customer at the counter, from 0.
 pub fn Game.customer(self) -> Int {
+  claim @receipts.get(result) == @receipt()
+
   if @receipt() is none { @receipts.size } else { @receipts.size - 1 }
 }
 

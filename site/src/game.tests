@@ -65,3 +65,26 @@ test "serving the last customer with the last coin is a win" {
   play(edit game, :dime)
   expect game.phase == :over(:all_served) and game.customer() == 7
 }
+
+test "a customer who is paid with the last coin stays at the counter with their receipt" {
+  var game = column_game(5, stock: [:dime])
+  play(edit game, :dime)
+  expect game.phase == :over(:out_of_coins)
+  expect game.receipt() == Receipt { owed: 5, paid: 5, charge: 0, tip: 5 } and game.customer() == 0
+}
+
+test "a customer for whom the last coin pushes nothing off has no receipt" {
+  var game = column_game(5, stock: [:dime, :penny])
+  play(edit game, :dime)
+  game.call_next(25)
+  play(edit game, :penny, aim: 0)
+  expect game.phase == :over(:out_of_coins) and game.books.change.is_empty()
+  expect game.receipt() is none and game.customer() == 1
+}
+
+test "a broken reserve is the ending, even on the last customer and the last coin" {
+  var game = column_game(5, reserve: 24, stock: [:half])
+  game.receipts = List.filled(7, Receipt { owed: 1, paid: 1, charge: 0, tip: 1 })
+  play(edit game, :half)
+  expect game.phase == :over(:reserve_broken) and game.customer() == 7
+}

@@ -1,5 +1,7 @@
+import json
 import test_tabs { BrowserTab, css, open_tab, wait }
 import ./coins { Coin }
+import ./shift { Move }
 
 pub const canvas = css("canvas")
 
@@ -8,6 +10,12 @@ pub fn open_game(address: Str = "/") -> BrowserTab {
   tab = open_tab(address)
   tab.set_frame_rate(4)
   tab
+}
+
+// Reloads the page as if the player had made these moves, which is quicker than making them.
+pub fn resume_after(tab: BrowserTab, number: Int, moves: List<Move>) {
+  tab.store(:local, "progress", "\{\"number\":{number},\"moves\":{json.encode(moves)}}")
+  tab.visit("/")
 }
 
 // How many coins of each kind the buttons offer, from the penny to the half.

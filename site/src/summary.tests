@@ -1,6 +1,7 @@
 import test_tabs { BrowserTab, css, wait }
-import ./helpers { drop_at, full_stock, open_game, order, stock, text_of }
-import ./shift { Shift }
+import ./helpers { drop_at, full_stock, open_game, order, resume_after, stock, text_of }
+import ./shelf { Aim }
+import ./shift { Move, Shift }
 
 with test_tabs
 
@@ -56,4 +57,20 @@ test "an order that was overpaid earns no star, even though the reserve covered 
   exact = outcomes.count(outcome => outcome.ends_with("exactly"))
   expect outcomes[0] == "1¢ over" and tab.count(css(".won")) == exact
   expect text_of(tab, ".summary p").starts_with("{exact} of 8 paid exactly")
+}
+
+test "the customer who gets the last coin's change is still shown, with their verdict" {
+  aims: List<Aim> = [140, 400, 380, 200, 20, 220, 140, 280, 200, 380, 380, 220]
+    + [100, 300, 20, 240, 60, 300, 420, 20, 60, 400, 420]
+  coins = Shift(1).game.books.stock
+  tab = open_game()
+  resume_after(tab, 1, List.filled_by(aims.size, i => Move.drop_coin(coins[i], aims[i])))
+  expect stock(tab) == "×0 ×0 ×0 ×0 ×1" and text_of(tab, "#reserve") == "39¢"
+
+  drop_at(tab, :half, 100)
+  expect text_of(tab, ".summary h2") == "You're out of coins"
+  expect text_of(tab, ".summary p") == "3 of 8 paid exactly, with 34¢ in reserve."
+  expect order(tab) == "Owed 35¢, Fallen 40¢, Over 5¢"
+  expect text_of(tab, "#speech") == "Too much! 5¢ comes out of your reserve."
+  expect text_of(tab, "#queue .current") == "Auntie Lin 5¢ over"
 }
