@@ -41,6 +41,28 @@ pub type Game {
   claim @books.house == @receipts.sum(receipt => receipt.charge)
   // No customer is sent away with less than they were owed having fallen.
   claim every receipt in @receipts { receipt.paid >= receipt.owed }
+  // The game ends for these three reasons and no other, and the first that applies is the ending.
+  claim (@phase == :over(:reserve_broken)) == has_shortfall(@receipts)
+  claim (@phase == :over(:all_served)) == (@receipts.size == 8 and not has_shortfall(@receipts))
+  claim (@phase == :over(:out_of_coins))
+    == (@books.stock.is_empty()
+      and @shelf.is_still()
+      and @receipts.size < 8
+      and not has_shortfall(@receipts))
+  // Nobody is told that their reserve is gone while they have some.
+  claim if @phase == :over(:reserve_broken) { @books.reserve == 0 }
+  // No move changes the total or rewrites a receipt, and an ended game stays just as it was.
+  claim every method {
+    @total() == old @total()
+      and @receipts.size >= old @receipts.size
+      and @receipts[..old @receipts.size] == old @receipts
+      and if old @phase is :over(_) { identical(self, old self) }
+  }
+
+// Whether the reserve has ever paid less than the whole of an excess.
+spec fn has_shortfall(receipts: [Receipt]) -> Bool {
+  any receipt in receipts { receipt.charge < receipt.paid - receipt.owed }
+}
 
 pub spec fn Game.total(self) -> Int { value(@shelf.pieces) + @books.cents() }
 
@@ -56,7 +78,6 @@ pub fn Game.new(take shelf: Shelf, take stock: List<Coin>, reserve: Size, owed: 
 
 // Drops a coin from the stock, and starts the wall. Returns false if that isn't allowed now.
 pub fn Game.drop_coin(edit self, coin: Coin, aim: Int) -> Bool {
-  claim @total() == old @total()
   claim result == (old @phase == :aiming and old @books.stock.has(coin))
   claim if not result { identical(self, old self) }
   claim @receipts == old @receipts and @books.reserve == old @books.reserve
@@ -69,7 +90,6 @@ pub fn Game.drop_coin(edit self, coin: Coin, aim: Int) -> Bool {
 
 // Moves the shelf on by one tick, and returns the coins that fell.
 pub fn Game.tick(edit self) -> List<Piece> {
-  claim @total() == old @total()
   claim every piece in result { piece.disk.y > shelf.edge }
 
   // Whatever falls is added to this customer's change, and only a still shelf settles an order.
@@ -131,9 +151,14 @@ pub fn Game.receipt(self) -> Receipt? {
 
 // The place in the queue of the customer at the counter, from 0.
 pub fn Game.customer(self) -> Int {
+  claim 0 <= result < customer_count
   claim @receipts.get(result) == @receipt()
 
   if @receipt() is none { @receipts.size } else { @receipts.size - 1 }
 }
 
-pub fn Game.exact_count(self) -> Size { @receipts.count(receipt => receipt.is_exact()) }
+pub fn Game.exact_count(self) -> Size {
+  claim result == @receipts.count(receipt => receipt.paid == receipt.owed)
+
+  @receipts.count(receipt => receipt.is_exact())
+}
