@@ -1,7 +1,7 @@
 // The rules of play, which join the shelf to the books.
 import ./books { Books, Receipt }
 import ./coins { Coin, worth }
-import ./shelf { Piece, Shelf, landing, value }
+import ./shelf { Piece, Shelf, landing, layout, value }
 
 pub const customer_count = 8
 
@@ -81,6 +81,20 @@ pub fn Game.drop_coin(edit self, coin: Coin, aim: Int) -> Bool {
   claim result == (old @phase == :aiming and old @books.stock.has(coin))
   claim if not result { identical(self, old self) }
   claim @receipts == old @receipts and @books.reserve == old @books.reserve
+  claim @owed == old @owed and @books.change == old @books.change
+
+  // That very coin leaves the stock and lands below the chute, and no other coin is touched.
+  claim if result {
+    @shelf.stroke == 0 and is_permutation(@books.stock + [coin], old @books.stock)
+  }
+
+  spec at = landing(coin, aim)
+  claim if result {
+    identical(
+      layout(@shelf.pieces),
+      layout(old @shelf.pieces) + [(old @shelf.next_id, coin, at.0, at.1)],
+    )
+  }
 
   if @phase != :aiming or not @books.withdraw(coin) { return false }
   @shelf.place(coin, landing(coin, aim))
@@ -91,6 +105,8 @@ pub fn Game.drop_coin(edit self, coin: Coin, aim: Int) -> Bool {
 // Moves the shelf on by one tick, and returns the coins that fell.
 pub fn Game.tick(edit self) -> List<Piece> {
   claim every piece in result { piece.disk.y > shelf.edge }
+  claim identical((@shelf, result), (old @shelf).after_tick())
+  claim @owed == old @owed and @books.stock == old @books.stock
 
   // Whatever falls is added to this customer's change, and only a still shelf settles an order.
   spec change = worth(old @books.change) + value(result)
@@ -99,10 +115,13 @@ pub fn Game.tick(edit self) -> List<Piece> {
       and @receipts.last() is some(receipt)
       and receipt.owed == old @owed
       and receipt.paid == change
+      and receipt.charge == min(change - @owed, old @books.reserve)
+      and receipt.tip == (if change == @owed { min(5, change) } else { 0 })
       and @books.reserve == max(0, old @books.reserve - (change - @owed)) + receipt.tip
   } else {
     @receipts == old @receipts
       and worth(@books.change) == change
+      and @books.change == old @books.change + result.map(piece => piece.coin)
       and @books.reserve == old @books.reserve
   }
 
@@ -142,6 +161,22 @@ pub fn Game.call_next(edit self, owed: Owed) {
   @owed = owed
   @is_served = false
   @phase = :aiming
+}
+
+// A claim can't call a method that edits, so it uses these to speak of each step.
+pub fn Game.after_drop(take self, coin: Coin, aim: Int) -> Game {
+  _ = @drop_coin(coin, aim)
+  self
+}
+
+pub fn Game.after_tick(take self) -> (Game, List<Piece>) {
+  fallen = @tick()
+  (self, fallen)
+}
+
+pub fn Game.after_call(take self, owed: Owed) -> Game {
+  @call_next(owed)
+  self
 }
 
 // The receipt of the customer at the counter, if their order has been settled.

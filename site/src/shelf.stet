@@ -125,6 +125,12 @@ pub fn Shelf.tick(edit self) -> List<Piece> {
   moved.filter(piece => piece.is_past_edge())
 }
 
+// A claim can't call a method that edits, so it uses this to speak of a tick.
+pub fn Shelf.after_tick(take self) -> (Shelf, List<Piece>) {
+  fallen = @tick()
+  (self, fallen)
+}
+
 fn slid(pieces: [Piece], wall: F64) -> List<Piece> {
   claim value(result) == value(pieces)
 

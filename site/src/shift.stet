@@ -19,6 +19,16 @@ pub type Shift {
   pub readonly order: dealer.Order,
   pub readonly moves: List<Move> = [],
 }
+  // The par that's shown belongs to the order that's being paid.
+  claim @game.owed == @order.owed
+  // The reserve starts at 35¢, and nothing but tips and charges changes it.
+  claim @game.books.reserve == 35 + @game.receipts.sum(receipt => receipt.tip - receipt.charge)
+  // Every coin that has left the stock is in the list of moves, which is what gets saved.
+  claim @game.books.stock.size == 24 - @moves.count(move => move != :peek)
+  claim @moves.count(move => move == :peek) <= 3
+  claim every method {
+    @number == old @number and @game.total() == old @game.total()
+  }
 
 table opening_count(coin: Coin) -> Size {
   :penny   => 7
@@ -29,6 +39,9 @@ table opening_count(coin: Coin) -> Size {
 }
 
 pub fn Shift.new(number: ShiftNumber) -> Shift {
+  claim result.number == number and result.moves.is_empty()
+  claim result.game.phase == :aiming and result.game.receipts.is_empty()
+
   dealt = dealer.crowded_shelf(number)
   stock = Coin.all.flat_map(coin => List.filled(opening_count(coin), coin))
   order = dealer.order(dealt, stock, number, 0)
@@ -37,8 +50,20 @@ pub fn Shift.new(number: ShiftNumber) -> Shift {
 
 // Returns false, and changes nothing, if the move isn't allowed now.
 pub fn Shift.play(edit self, move: Move) -> Bool {
-  claim @game.total() == old @game.total()
   claim result or identical(self, old self)
+  claim if result { @moves == old @moves + [move] and @order == old @order }
+
+  // A drop is the game's own, of that coin at that aim.
+  claim if move is :drop_coin(coin, aim) {
+    result == (old @game.phase == :aiming and old @game.books.stock.has(coin))
+      and identical(@game, (old @game).after_drop(coin, aim))
+  }
+
+  // A peek changes nothing in the game, and isn't spent while another is still showing.
+  spec has_peek = (old @moves).count(made => made == :peek) < 3 and (old @moves).last() != :peek
+  claim if move == :peek {
+    result == (old @game.phase == :aiming and has_peek) and identical(@game, old @game)
+  }
 
   is_allowed = match move {
     :drop_coin(coin, aim) => @game.drop_coin(coin, aim)
@@ -50,13 +75,22 @@ pub fn Shift.play(edit self, move: Move) -> Bool {
 }
 
 pub fn Shift.tick(edit self) -> List<Piece> {
-  claim @game.total() == old @game.total()
+  claim identical((@game, result), (old @game).after_tick())
+  claim identical(self, Shift { ..old self, game: @game })
 
   @game.tick()
 }
 
 pub fn Shift.call_next(edit self) {
-  claim @game.total() == old @game.total()
+  claim identical(@game, (old @game).after_call(@order.owed)) and @moves == old @moves
+
+  // The order is made up for this customer, from the shelf and the coins as they now are.
+  claim @order
+    == if old @game.phase == :settled {
+      dealer.order(@game.shelf, @game.books.stock, @number, @game.customer())
+    } else {
+      old @order
+    }
 
   if @game.phase != :settled { return }
   @order = dealer.order(@game.shelf, @game.books.stock, @number, @game.receipts.size)
@@ -65,13 +99,16 @@ pub fn Shift.call_next(edit self) {
 
 // Runs on at once to where the player can move again, or to the end of the shift.
 pub fn Shift.skip_ahead(edit self) {
-  claim @game.total() == old @game.total()
+  claim @game.phase is :aiming | :over(_)
+  claim @moves == old @moves
 
   while @game.phase == :pushing { _ = @tick() }
   @call_next()
 }
 
 pub fn replay(number: ShiftNumber, moves: [Move]) -> Shift {
+  claim result.number == number and result.game.phase is :aiming | :over(_)
+
   var replayed = Shift(number)
   for move in moves {
     if replayed.play(move) { replayed.skip_ahead() }
