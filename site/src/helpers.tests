@@ -1,7 +1,9 @@
 import json
+import random
 import test_tabs { BrowserTab, css, open_tab, wait }
 import ./coins { Coin }
-import ./shift { Move }
+import ./shelf { Aim }
+import ./shift { Move, Shift }
 
 pub const canvas = css("canvas")
 
@@ -39,3 +41,9 @@ pub fn drop_at(tab: BrowserTab, coin: Coin, at: Int) {
 pub fn order(tab: BrowserTab) -> Text { tab.texts(css("#order div")).join(", ") }
 
 pub fn text_of(tab: BrowserTab, selector: Str) -> Text { tab.texts(css(selector)).join(", ") }
+
+// Any coin that's in stock, and any aim. A player like this lasts about 14 drops.
+pub fn random_drop(played: Shift, edit rng: random.Rng) -> (Coin, Aim) {
+  coins = played.game.books.stock
+  (coins[rng.below(coins.size)], rng.between(0, 440))
+}

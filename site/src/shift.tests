@@ -1,3 +1,5 @@
+import random
+import ./helpers { random_drop }
 import ./shelf { brake_tick }
 
 // Counts the money afresh, with none of the game's own sums or tables.
@@ -83,4 +85,61 @@ test "the dealer's own drops pay all eight customers exactly" {
   }
 
   expect played.game.phase == :over(:all_served)
+}
+
+test "however the shift has gone so far, the next order can be paid in par" (
+  number: ShiftNumber,
+  seed: Int,
+) {
+  set_time_limit(120s)
+  var played = Shift(number), rng = random.new(seed), checked = -1
+  while played.game.phase == :aiming {
+    if played.game.customer() > checked and not played.order.drops.is_empty() {
+      checked = played.game.customer()
+      expect played.order.drops.size <= 3 and pays_in_par(played)
+    }
+
+    (coin, aim) = random_drop(played, edit rng)
+    expect played.play(:drop_coin(coin, aim))
+    played.skip_ahead()
+  }
+}
+
+fn pays_in_par(take played: Shift) -> Bool {
+  for (coin, aim) in copy played.order.drops {
+    expect played.play(:drop_coin(coin, aim))
+    while played.game.phase == :pushing { _ = played.tick() }
+    if played.game.receipt() is some(receipt) { return receipt.paid == receipt.owed }
+  }
+
+  false
+}
+
+test "a replay gives the same shift, though moves were tried while the wall was out" (
+  number: ShiftNumber,
+  seed: Int,
+) {
+  set_time_limit(120s)
+  var played = Shift(number), rng = random.new(seed)
+  drops = rng.between(1, 24)
+  for _ in 0..drops {
+    if played.game.phase is :over(_) { break }
+    if rng.below(3) == 0 { _ = played.play(:peek) }
+    (coin, aim) = random_drop(played, edit rng)
+    expect played.play(:drop_coin(coin, aim))
+    while played.game.phase == :pushing {
+      expect not played.play(:peek) and not played.play(:drop_coin(coin, aim))
+      _ = played.tick()
+    }
+
+    played.call_next()
+  }
+
+  expect replay(number, played.moves) == played
+}
+
+test "a replay leaves out the moves that the rules refuse" {
+  half = Move.drop_coin(:half, 420)
+  replayed = replay(1, [:peek, :peek, half, half, half, :peek])
+  expect replayed.moves == [:peek, half, half, :peek]
 }
