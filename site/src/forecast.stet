@@ -1,7 +1,8 @@
 // What a drop would do. It's found by making the drop on a copy of the shelf.
 import ./coins { Coin }
 import ./physics { Disk }
-import ./shelf { Piece, Shelf, edge, landing, reach, value }
+import ./shelf { Aim, Piece, Shelf, edge, landing, reach, value }
+import ./shift { Shift }
 
 // The guide shows most of a push, and leaves the last nudge to the player's eye. A peek shows all.
 pub type Sight = guide | peek
@@ -17,11 +18,29 @@ pub fn Shove.teeters(self) -> Bool { not @falls and @to.dy > 0.0 and @to.y + las
 pub data Forecast { shoves: List<Shove>, cents: Int }
 
 pub fn foresee(take trial: Shelf, coin: Coin, aim: Int, sight: Sight) -> Forecast {
+  spec dropped = (old trial).after_drop(coin, aim)
+
+  // The guide never promises more than falls, and a peek promises just what does.
+  claim if sight == :peek {
+    result.cents == dropped.cents_to_fall()
+  } else {
+    0 <= result.cents <= dropped.cents_to_fall()
+  }
+
+  // A coin with a solid ring does fall.
+  claim every ringed in result.shoves {
+    if ringed.falls {
+      any piece in dropped.will_fall() { piece.id == ringed.piece.id }
+    }
+  }
+
   before = Map.of(trial.pieces, piece => (piece.id, piece))
   trial.place(coin, landing(coin, aim))
 
   var fallen = List<Piece>()
   while not trial.is_still() and (sight == :peek or trial.wall() <= reach - last_nudge) {
+    invariant identical(fallen + trial.will_fall(), dropped.will_fall())
+
     fallen.append(trial.tick())
   }
 
@@ -32,4 +51,25 @@ pub fn foresee(take trial: Shelf, coin: Coin, aim: Int, sight: Sight) -> Forecas
 fn shove(before: Piece, after: Piece) -> Shove? {
   if (after.disk.x, after.disk.y) == (before.disk.x, before.disk.y) { return none }
   Shove { piece: before, to: after.disk, falls: after.is_past_edge() }
+}
+
+// Nothing calls this. It makes a real drop as the page does, to prove that the forecasts come true.
+pub fn forecasts_come_true(take played: Shift, coin: Coin, aim: Aim) -> Bool {
+  claim result
+
+  guide = foresee(played.game.shelf, coin, aim, :guide)
+  peek = foresee(played.game.shelf, coin, aim, :peek)
+  spec dropped = played.game.shelf.after_drop(coin, aim)
+  prove peek.cents == dropped.cents_to_fall()
+  if not played.play(:drop_coin(coin, aim)) { return true }
+  prove identical(played.game.shelf, dropped)
+
+  var fallen = List<Piece>()
+  while played.game.phase == :pushing {
+    invariant value(fallen) + played.game.shelf.cents_to_fall() == peek.cents
+
+    fallen.append(played.tick())
+  }
+
+  guide.cents <= value(fallen) and peek.cents == value(fallen)
 }

@@ -52,3 +52,22 @@ test "a coin on the brink has a dotted ring, which goes when the aim leaves it a
   rim = List.filled_by(12, i => tab.color_at(canvas, 207.0 + F64(i), 469.0))
   expect rim.any(color => color.r > 240 and color.g > 190 and color.b < 90) == (at == 220)
 }
+
+test "later in a shift, the amount that a peek names is the amount that falls" {
+  tab = open_game("/?shift=2")
+  for _ in 0..2 { drop_at(tab, :penny, 300) }
+  wait(3s)
+  expect order(tab) == "Owed 31¢, Fallen 0¢, To go 31¢"
+
+  tab.press("p")
+  aim(tab, :quarter, 100)
+  expect text_of(tab, "#forecast") == "Exactly 26¢ will fall"
+  drop_at(tab, :quarter, 100)
+  expect order(tab) == "Owed 31¢, Fallen 26¢, To go 5¢"
+
+  tab.press("p")
+  aim(tab, :half, 360)
+  expect text_of(tab, "#forecast") == "Exactly 11¢ will fall: too much"
+  drop_at(tab, :half, 360)
+  expect order(tab) == "Owed 31¢, Fallen 37¢, Over 6¢"
+}

@@ -125,7 +125,12 @@ pub fn Shelf.tick(edit self) -> List<Piece> {
   moved.filter(piece => piece.is_past_edge())
 }
 
-// A claim can't call a method that edits, so it uses this to speak of a tick.
+// A claim can't call a method that edits, so it uses these to speak of a drop and a tick.
+pub fn Shelf.after_drop(take self, coin: Coin, aim: Int) -> Shelf {
+  @place(coin, landing(coin, aim))
+  self
+}
+
 pub fn Shelf.after_tick(take self) -> (Shelf, List<Piece>) {
   fallen = @tick()
   (self, fallen)
@@ -151,14 +156,31 @@ fn halted(pieces: [Piece]) -> List<Piece> {
   pieces.map(piece => Piece { ..piece, disk: piece.disk.halted() })
 }
 
+// The coins that will fall, in order, if the shelf is ticked until it's still.
+pub spec fn Shelf.will_fall(self) -> [Piece] {
+  decreases if @stroke is some(tick) { brake_tick + 1 - tick } else { 0 }
+
+  if @is_still() { return [] }
+  (next, fallen) = @try_tick() else return []
+  fallen + next.will_fall()
+}
+
+pub spec fn Shelf.cents_to_fall(self) -> Int { @will_fall().sum(piece => piece.coin.cents) }
+
+// A recursive spec function can only use a call whose result is optional. To the prover, this is
+// none just if the tick never returns.
+fn Shelf.try_tick(self) -> (Shelf, List<Piece>)? { @after_tick() }
+
 // Runs the rest of the stroke at once, and returns the coins that fell.
 pub fn Shelf.finish_stroke(edit self) -> List<Piece> {
   claim terminates
   claim @is_still() and @cents() + value(result) == old @cents()
+  claim identical(result, (old self).will_fall())
 
   var fallen = List<Piece>()
   while not @is_still() {
     decreases if @stroke is some(tick) { brake_tick + 1 - tick } else { 0 }
+    invariant identical(fallen + @will_fall(), (old self).will_fall())
 
     fallen.append(@tick())
   }

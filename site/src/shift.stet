@@ -59,6 +59,10 @@ pub fn Shift.play(edit self, move: Move) -> Bool {
       and identical(@game, (old @game).after_drop(coin, aim))
   }
 
+  claim if result and move is :drop_coin(coin, aim) {
+    identical(@game.shelf, (old @game.shelf).after_drop(coin, aim))
+  }
+
   // A peek changes nothing in the game, and isn't spent while another is still showing.
   spec has_peek = (old @moves).count(made => made == :peek) < 3 and (old @moves).last() != :peek
   claim if move == :peek {
