@@ -8,7 +8,11 @@ import ./header { Header }
 import ./help { Legend }
 import ./machine { Machine }
 import ./play
+import ./shift
 import ./summary { Summary }
+
+// No control makes a move that isn't then saved, so none can be taken back by reloading.
+claim never uses shift.Shift.play except [play.make_move, shift.replay]
 
 view Page() {
   var listener = shortcuts.Listener()

@@ -59,6 +59,8 @@ pub fn nudge_chute(notches: Int) {
 }
 
 fn make_move(move: Move) {
+  claim after Shift.play(_, _) returned true { saved.keep called }
+
   if not @current.play(move) { return }
   saved.keep(@current)
   if move is :drop_coin(dropped, _) {

@@ -12,6 +12,16 @@ Progress is Json
 data Bests { exact: Map<Int, Int> = Map() }
 Bests is Json
 
+fn Bests.record(edit self, number: Int, exact: Size) {
+  // A shift's best is the better of its old best and this result, and no other shift's changes.
+  claim @exact.get(number) == max(exact, (old @exact).get(number) else exact)
+  claim every other: Int {
+    other == number or @exact.get(other) == (old @exact).get(other)
+  }
+
+  @exact[number] = max(exact, @exact.get(number) else 0)
+}
+
 live progress = storage.slot("progress", Progress {})
 live bests = storage.slot("bests", Bests {})
 
@@ -30,6 +40,4 @@ pub fn keep(played: Shift) {
 
 pub fn best(number: Int) -> Int? { @bests.value.exact.get(number) }
 
-pub fn keep_best(number: Int, exact: Int) {
-  @bests.change(it => it.exact[number] = max(exact, it.exact.get(number) else 0))
-}
+pub fn keep_best(number: Int, exact: Size) { @bests.change(it => it.record(number, exact)) }

@@ -1,5 +1,5 @@
-import test_tabs { wait }
-import ./helpers { canvas, drop_at, full_stock, open_game, order, stock, text_of }
+import test_tabs { BrowserTab, wait }
+import ./helpers { canvas, drop_at, full_stock, open_game, order, resume_after, stock, text_of }
 
 with test_tabs
 
@@ -36,4 +36,95 @@ test "two tabs that play at once don't mix their moves, and the later one is kep
   expect order(first) == "Owed 25¢, Fallen 1¢, To go 24¢"
   first.reload()
   expect order(first) == "Owed 25¢, Fallen 6¢, To go 19¢" and stock(first) == "×7 ×6 ×6 ×2 ×2"
+}
+
+// The moves of a whole shift, in which the first `careful` customers are paid in par. Then the
+// largest coins go down the middle, which may pay another exactly by luck.
+fn whole_shift(number: ShiftNumber, careful: Int) -> List<Move> {
+  var played = Shift(number)
+  while played.game.phase == :aiming {
+    customer = played.game.customer()
+    largest = played.game.books.stock.last() else panic("nobody aims without a coin")
+    drops = if customer < careful { copy played.order.drops } else { [(largest, 220)] }
+    for (coin, aim) in drops {
+      if played.game.customer() == customer and played.play(:drop_coin(coin, aim)) {
+        played.skip_ahead()
+      }
+    }
+  }
+
+  played.moves
+}
+
+// Ends a shift, and returns what the summary says, such as "2" or "2, best 5".
+fn finish(tab: BrowserTab, number: ShiftNumber, careful: Int) -> Text {
+  resume_after(tab, number, whole_shift(number, careful))
+  lines = text_of(tab, ".summary p")
+  (exact, _) = lines.cut(' ')
+  (_, some(shown)) = lines.cut_text("Your best on this shift is ") else return exact
+  "{exact}, best {shown.replace(".", "")}"
+}
+
+test "each shift has its own best result, which only a better one replaces" {
+  set_time_limit(2m)
+  tab = open_game()
+  expect finish(tab, 1, 8) == "8"
+  expect finish(tab, 2, 2) == "2"
+  expect finish(tab, 2, 0) == "0, best 2"
+  expect finish(tab, 2, 5) == "6"
+  expect finish(tab, 2, 2) == "2, best 6"
+  expect finish(tab, 3, 0) == "0"
+  expect finish(tab, 1, 0) == "0, best 8"
+}
+
+test "a shift that's given up sets no best" {
+  tab = open_game()
+  drop_at(tab, :nickel, 40)
+  expect text_of(tab, "#queue b") == "25¢ exactly"
+  tab.click("Start over")
+  tab.click("Give it up")
+  expect finish(tab, 1, 0) == "0"
+}
+
+test "two tabs that end different shifts at once both keep their results" {
+  set_time_limit(2m)
+  tabs = [open_game(), open_game()]
+  var last_drops = List<Move>()
+  for i, tab in tabs {
+    var moves = whole_shift(i + 1, 8)
+    last_drops.push(moves.pop() else panic("a shift has moves"))
+    resume_after(tab, i + 1, moves)
+  }
+
+  for i, tab in tabs {
+    :drop_coin(coin, at) = last_drops[i] else panic("a shift ends with a drop")
+    helpers.aim(tab, coin, at)
+    tab.press("down")
+  }
+
+  wait(3s)
+  expect finish(tabs[0], 2, 0) == "0, best 8" and finish(tabs[1], 1, 0) == "0, best 8"
+}
+
+test "a link to another shift starts it afresh, and leaves the save alone until a move is made" {
+  tab = open_game()
+  drop_at(tab, :nickel, 220)
+  tab.visit("/?shift=2")
+  expect text_of(tab, "#shift") == "Shift 2" and stock(tab) == full_stock
+  tab.visit("/")
+  expect text_of(tab, "#shift") == "Shift 1" and stock(tab) == "×7 ×5 ×6 ×3 ×2"
+
+  tab.visit("/?shift=2")
+  tab.click("Drop")
+  tab.visit("/")
+  expect text_of(tab, "#shift") == "Shift 2" and stock(tab) == "×7 ×5 ×6 ×3 ×2"
+}
+
+test "a shift that was given up doesn't come back after a reload" {
+  tab = open_game()
+  drop_at(tab, :nickel, 220)
+  tab.click("Start over")
+  tab.click("Give it up")
+  tab.reload()
+  expect stock(tab) == full_stock
 }
