@@ -1,5 +1,5 @@
 import test_tabs { wait }
-import ./helpers { canvas, drop_at, full_stock, open_game, stock }
+import ./helpers { aim, canvas, drop_at, full_stock, open_game, stock }
 
 with test_tabs
 
@@ -69,4 +69,14 @@ test "the wall is drawn out over the felt, and then goes home" {
   expect tab.color_at(canvas, 150.0, 185.0).r > 100
   wait(1s)
   expect tab.color_at(canvas, 150.0, 185.0).r < 30
+}
+
+test "at a rail, the first press of an arrow already moves the coin" {
+  tab = open_game()
+  aim(tab, :half, 0)
+  tab.press("right")
+  tab.press("down")
+
+  // A half's radius is 39, so 40 is the first notch that the rail doesn't hold it back from.
+  expect tab.stored(:local, "progress") == `{"number":1,"moves":[{"drop_coin":["half",40]}]}`
 }

@@ -38,3 +38,9 @@ test "the right amount isn't enough while the shelf is still moving" {
   wait(1s)
   expect order(tab) == "Owed 25¢, Fallen 35¢, Over 10¢"
 }
+
+test "an order is 1¢ and shows no par if nothing fell in any rehearsal" {
+  tab = open_game("/?shift=692")
+  expect order(tab) == "Owed 1¢, Fallen 0¢, To go 1¢"
+  expect text_of(tab, ".counter hgroup p") == "1 of 8"
+}

@@ -47,7 +47,7 @@ table drops_to_rehearse(customer: Int) -> Size {
 
 const rehearsals = 24
 
-// This is for when the last few coins in stock didn't push anything off in any rehearsal.
+// This is for when no rehearsal pushed anything off, which can happen even with a full stock.
 const last_resort = Order { owed: 1, drops: [] }
 
 pub fn order(current: Shelf, stock: [Coin], shift_number: Int, customer: Int) -> Order {

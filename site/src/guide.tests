@@ -71,3 +71,16 @@ test "later in a shift, the amount that a peek names is the amount that falls" {
   drop_at(tab, :half, 360)
   expect order(tab) == "Owed 31¢, Fallen 37¢, Over 6¢"
 }
+
+test "once the chosen coin has run out, a peek is of the one that's in the chute" {
+  tab = open_game()
+  for _ in 0..2 { drop_at(tab, :half, 420) }
+  tab.press("p")
+
+  // A half would push off 31¢ here.
+  aim(tab, :half, 100)
+  expect text_of(tab, "#forecast") == "Exactly 25¢ will fall: too much"
+  expect order(tab) == "Owed 25¢, Fallen 21¢, To go 4¢"
+  drop_at(tab, :half, 100)
+  expect order(tab) == "Owed 25¢, Fallen 46¢, Over 21¢"
+}

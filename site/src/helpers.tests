@@ -3,7 +3,7 @@ import random
 import test_tabs { BrowserTab, css, open_tab, wait }
 import ./coins { Coin }
 import ./shelf { Aim }
-import ./shift { Move, Shift }
+import ./shift { Move, Shift, ShiftNumber }
 
 pub const canvas = css("canvas")
 
@@ -46,4 +46,22 @@ pub fn text_of(tab: BrowserTab, selector: Str) -> Text { tab.texts(css(selector)
 pub fn random_drop(played: Shift, edit rng: random.Rng) -> (Coin, Aim) {
   coins = played.game.books.stock
   (coins[rng.below(coins.size)], rng.between(0, 440))
+}
+
+// The moves of a whole shift, in which the first `careful` customers are paid in par. Then the
+// largest coins go down the middle, which may pay another exactly by luck.
+pub fn whole_shift(number: ShiftNumber, careful: Int) -> List<Move> {
+  var played = Shift(number)
+  while played.game.phase == :aiming {
+    customer = played.game.customer()
+    largest = played.game.books.stock.last() else panic("nobody aims without a coin")
+    drops = if customer < careful { copy played.order.drops } else { [(largest, 220)] }
+    for (coin, aim) in drops {
+      if played.game.customer() == customer and played.play(:drop_coin(coin, aim)) {
+        played.skip_ahead()
+      }
+    }
+  }
+
+  played.moves
 }

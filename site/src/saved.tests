@@ -1,5 +1,7 @@
 import test_tabs { BrowserTab, wait }
-import ./helpers { canvas, drop_at, full_stock, open_game, order, resume_after, stock, text_of }
+import ./helpers {
+  canvas, drop_at, full_stock, open_game, order, resume_after, stock, text_of, whole_shift,
+}
 
 with test_tabs
 
@@ -36,24 +38,6 @@ test "two tabs that play at once don't mix their moves, and the later one is kep
   expect order(first) == "Owed 25¢, Fallen 1¢, To go 24¢"
   first.reload()
   expect order(first) == "Owed 25¢, Fallen 6¢, To go 19¢" and stock(first) == "×7 ×6 ×6 ×2 ×2"
-}
-
-// The moves of a whole shift, in which the first `careful` customers are paid in par. Then the
-// largest coins go down the middle, which may pay another exactly by luck.
-fn whole_shift(number: ShiftNumber, careful: Int) -> List<Move> {
-  var played = Shift(number)
-  while played.game.phase == :aiming {
-    customer = played.game.customer()
-    largest = played.game.books.stock.last() else panic("nobody aims without a coin")
-    drops = if customer < careful { copy played.order.drops } else { [(largest, 220)] }
-    for (coin, aim) in drops {
-      if played.game.customer() == customer and played.play(:drop_coin(coin, aim)) {
-        played.skip_ahead()
-      }
-    }
-  }
-
-  played.moves
 }
 
 // Ends a shift, and returns what the summary says, such as "2" or "2, best 5".

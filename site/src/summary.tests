@@ -1,5 +1,7 @@
 import test_tabs { BrowserTab, css, wait }
-import ./helpers { drop_at, full_stock, open_game, order, resume_after, stock, text_of }
+import ./helpers {
+  drop_at, full_stock, open_game, order, resume_after, stock, text_of, whole_shift,
+}
 import ./shelf { Aim }
 import ./shift { Move, Shift }
 
@@ -73,4 +75,22 @@ test "the customer who gets the last coin's change is still shown, with their ve
   expect order(tab) == "Owed 35¢, Fallen 40¢, Over 5¢"
   expect text_of(tab, "#speech") == "Too much! 5¢ comes out of your reserve."
   expect text_of(tab, "#queue .current") == "Auntie Lin 5¢ over"
+}
+
+test "serving everyone with some overpaid isn't a perfect shift" {
+  tab = open_game()
+  resume_after(tab, 2, whole_shift(2, 5))
+  expect text_of(tab, ".summary h2") == "Everyone is served" and tab.count(css(".won")) == 6
+  expect text_of(tab, ".summary p") == "6 of 8 paid exactly, with 35¢ in reserve."
+}
+
+test "a broken reserve pays what it has, and leaving the ended shift needs no asking" {
+  tab = open_game()
+  resume_after(tab, 1, whole_shift(1, 2))
+  expect order(tab) == "Owed 25¢, Fallen 76¢, Over 51¢"
+  expect text_of(tab, "#speech") == "51¢ too much, and your reserve had only 29¢."
+  expect text_of(tab, "#reserve") == "0¢" and text_of(tab, ".total dd") == "$7.07"
+
+  tab.click("Next shift")
+  expect text_of(tab, "#shift") == "Shift 2"
 }
