@@ -11,7 +11,7 @@ import ./play
 import ./shift
 import ./summary { Summary }
 
-// No control makes a move that isn't then saved, so none can be taken back by reloading.
+// Every control makes its move through `make_move`, which then saves it.
 claim never uses shift.Shift.play except [play.make_move, shift.replay]
 
 view Page() {

@@ -27,7 +27,11 @@ pub fn foresee(take trial: Shelf, coin: Coin, aim: Int, sight: Sight) -> Forecas
     0 <= result.cents <= dropped.cents_to_fall()
   }
 
-  // A coin with a solid ring does fall.
+  // The guide marks only coins that are on the shelf, and one with a solid ring does fall.
+  claim every marked in result.shoves {
+    any piece in (old trial).pieces { identical(piece, marked.piece) }
+  }
+
   claim every ringed in result.shoves {
     if ringed.falls {
       any piece in dropped.will_fall() { piece.id == ringed.piece.id }

@@ -44,6 +44,11 @@ pub type Shelf {
   claim if @stroke != 0 {
     every piece in @pieces { not (piece.disk.y > edge) }
   }
+  // No two coins share an id, so a forecast can't ring the wrong one.
+  claim every piece in @pieces { piece.id < @next_id }
+  claim every later in 0..@pieces.size {
+    every earlier in 0..later { @pieces[earlier].id < @pieces[later].id }
+  }
   // A still shelf has no coin that's frozen in mid-glide.
   claim if @stroke is none {
     every piece in @pieces { piece.disk.dx == 0.0 and piece.disk.dy == 0.0 }
@@ -70,6 +75,9 @@ pub fn Shelf.wall(self) -> F64 {
 
 // Where a coin lands if the chute is at `aim`. The rails keep it from landing further out.
 pub fn landing(coin: Coin, aim: Int) -> (F64, F64) {
+  claim if coin.radius <= F64(aim) <= width - coin.radius { result.0 == F64(aim) }
+  claim coin.radius <= result.0 <= width - coin.radius
+
   (F64(aim).clamp(coin.radius, width - coin.radius), reach / 2.0)
 }
 
@@ -92,10 +100,10 @@ pub fn Shelf.tick(edit self) -> List<Piece> {
   claim every piece in result { piece.disk.y > edge }
 
   // The shelf becomes still just when the wall is home and the physics would move no coin, or else
-  // when it's braked. Until then the count goes up, so every stroke ends.
+  // when it's braked after four seconds. Until then the count goes up, so every stroke ends.
   spec next = slid(old @pieces, old @wall())
   claim if old @stroke is some(before) {
-    @is_still() == (before == brake_tick or (before >= home_tick and next == old @pieces))
+    @is_still() == (before == 240 or (before >= home_tick and next == old @pieces))
   }
 
   claim if old @stroke is some(before) and not @is_still() { @stroke == before + 1 }
