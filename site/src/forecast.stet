@@ -70,7 +70,7 @@ pub fn forecasts_come_true(take played: Shift, coin: Coin, aim: Aim) -> Bool {
 
   var fallen = List<Piece>()
   while played.game.phase == :pushing {
-    invariant value(fallen) + played.game.shelf.cents_to_fall() == peek.cents
+    invariant identical(fallen + played.game.shelf.will_fall(), dropped.will_fall())
 
     fallen.append(played.tick())
   }
