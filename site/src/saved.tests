@@ -112,3 +112,13 @@ test "a shift that was given up doesn't come back after a reload" {
   tab.reload()
   expect stock(tab) == full_stock
 }
+
+test "the arrow back from a friend's link finds the shift as it was left" {
+  tab = open_game()
+  drop_at(tab, :nickel, 220)
+  tab.visit("/?shift=2")
+  tab.click("Previous shift")
+  expect stock(tab) == "×7 ×5 ×6 ×3 ×2" and order(tab) == "Owed 25¢, Fallen 1¢, To go 24¢"
+  wait(500ms)
+  expect tab.color_at(canvas, 310.0, 563.0).r > 200
+}
