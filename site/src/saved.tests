@@ -122,3 +122,27 @@ test "the arrow back from a friend's link finds the shift as it was left" {
   wait(500ms)
   expect tab.color_at(canvas, 310.0, 563.0).r > 200
 }
+
+// The visitor's tab shows the saved shift's number or a neighbor, and some other game of it.
+test "no button in another tab loses an unfinished shift, and one that leads to it resumes it" {
+  set_time_limit(5m)
+  number: ShiftNumber = each(1, 2, 3)
+  (visitor, player) = (open_game(), open_game())
+  moves: List<Move> = each([], [:peek], whole_shift(number, 0))
+  resume_after(visitor, number, moves)
+  button =
+    each("Previous shift", "Next shift", "Start over", "Try it again", "On to shift {number + 1}")
+  if not visitor.is_visible(button) or visitor.is_disabled(button) { return }
+
+  resume_after(player, 2, [])
+  player.click("Drop")
+  unfinished = "×7 ×5 ×6 ×3 ×2"
+
+  visitor.click(button)
+  if moves == [:peek] { visitor.click("Give it up") }
+  has_arrived = number != 2 and text_of(visitor, "#shift") == "Shift 2"
+  expect stock(visitor) == if has_arrived { unfinished } else { full_stock }
+
+  player.reload()
+  expect text_of(player, "#shift") == "Shift 2" and stock(player) == unfinished
+}
