@@ -8,11 +8,15 @@ import ./header { Header }
 import ./help { Legend }
 import ./machine { Machine }
 import ./play
+import ./saved
 import ./shift
 import ./summary { Summary }
 
 // Every control makes its move through `make_move`, which then saves it.
 claim never uses shift.Shift.play except [play.make_move, shift.replay]
+
+// `keep` writes over whatever is saved, so only a move may call it.
+claim never uses saved.keep except [play.make_move]
 
 view Page() {
   var listener = shortcuts.Listener()

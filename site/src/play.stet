@@ -39,10 +39,11 @@ pub live outlook: Forecast? = if @is_aiming {
   none
 }
 
+// Goes to another shift, or starts this one over.
 pub fn start(number: ShiftNumber) {
-  @current = Shift(number)
-  @change_tray = Tray {}
-  saved.keep(@current)
+  saved.leave(@current, number)
+  @current = if number == @current.number { Shift(number) } else { saved.open(number) }
+  @change_tray = Tray.holding(@current.game.books.change)
   router.replace("?shift={number}")
 }
 
@@ -107,6 +108,7 @@ task see_customer_off {
 
 task record_result {
   run while @phase is :over(_)
+  restart on @current.number
 
   saved.keep_best(@current.number, @current.game.exact_count())
 }

@@ -8,6 +8,22 @@ import ./shift { Move, Shift, ShiftNumber }
 data Progress { number: ShiftNumber = 1, moves: List<Move> = [] }
 Progress is Json
 
+fn Progress.of(played: Shift) -> Progress {
+  Progress { number: played.number, moves: played.moves }
+}
+
+// A link or another tab can leave the save holding a different game from the one that's `left`.
+fn Progress.move_on(edit self, left: Progress, next: ShiftNumber) {
+  // Saved moves are thrown away just when they're the very game that the player is leaving.
+  claim if old self == left or (old @moves).is_empty() {
+    @number == next and @moves.is_empty()
+  } else {
+    identical(self, old self)
+  }
+
+  if self == left or @moves.is_empty() { self = Progress { number: next } }
+}
+
 // For each shift, the most customers that have been paid exactly.
 data Bests { exact: Map<Int, Int> = Map() }
 Bests is Json
@@ -26,16 +42,21 @@ live progress = storage.slot("progress", Progress {})
 live bests = storage.slot("bests", Bests {})
 
 // The shift that the address names, or else the one that was played last.
-pub fn resume() -> Shift {
+pub fn resume() -> Shift { open(number_in_address() else @progress.value.number) }
+
+// That shift as it was left, if it's the one that's saved, and otherwise from its start.
+pub fn open(number: ShiftNumber) -> Shift {
   last = @progress.value
-  number = number_in_address() else last.number
   if number == last.number { shift.replay(number, last.moves) } else { Shift(number) }
 }
 
 fn number_in_address() -> ShiftNumber? { ShiftNumber.of(try router.query("shift")?.to_int()) }
 
-pub fn keep(played: Shift) {
-  @progress.set(Progress { number: played.number, moves: played.moves })
+pub fn keep(played: Shift) { @progress.set(Progress.of(played)) }
+
+pub fn leave(played: Shift, next: ShiftNumber) {
+  left = Progress.of(played)
+  @progress.change(it => it.move_on(left, next))
 }
 
 pub fn best(number: Int) -> Int? { @bests.value.exact.get(number) }

@@ -123,26 +123,49 @@ test "the arrow back from a friend's link finds the shift as it was left" {
   expect tab.color_at(canvas, 310.0, 563.0).r > 200
 }
 
-// The visitor's tab shows the saved shift's number or a neighbor, and some other game of it.
-test "no button in another tab loses an unfinished shift, and one that leads to it resumes it" {
-  set_time_limit(5m)
+// This tab shows the saved shift's number or a neighbor's, and some other game of it.
+test "no button loses another tab's unfinished shift, and one that leads to it resumes it" {
+  set_time_limit(3m)
   number: ShiftNumber = each(1, 2, 3)
-  (visitor, player) = (open_game(), open_game())
   moves: List<Move> = each([], [:peek], whole_shift(number, 0))
-  resume_after(visitor, number, moves)
-  button =
-    each("Previous shift", "Next shift", "Start over", "Try it again", "On to shift {number + 1}")
-  if not visitor.is_visible(button) or visitor.is_disabled(button) { return }
+  var buttons: List<Text> = ["Next shift", "Start over"]
+  if number > 1 { buttons.push("Previous shift") }
+  if moves.size > 1 { buttons.extend(["Try it again", "On to shift {number + 1}"]) }
 
-  resume_after(player, 2, [])
+  unfinished = json.encode(Progress { number: 2, moves: [:drop_coin(:nickel, 220)] })
+  tab = open_game()
+  for button in buttons {
+    resume_after(tab, number, moves)
+    tab.store(:local, "progress", unfinished)
+    tab.click(button)
+    if moves == [:peek] { tab.click("Give it up") }
+
+    has_arrived = number != 2 and text_of(tab, "#shift") == "Shift 2"
+    expect stock(tab) == if has_arrived { "×7 ×5 ×6 ×3 ×2" } else { full_stock }
+    expect tab.stored(:local, "progress") == unfinished
+  }
+}
+
+test "looking through the shifts in one tab leaves another's game to be reloaded" {
+  (player, visitor) = (open_game(), open_game())
   player.click("Drop")
-  unfinished = "×7 ×5 ×6 ×3 ×2"
-
-  visitor.click(button)
-  if moves == [:peek] { visitor.click("Give it up") }
-  has_arrived = number != 2 and text_of(visitor, "#shift") == "Shift 2"
-  expect stock(visitor) == if has_arrived { unfinished } else { full_stock }
-
+  visitor.click("Next shift")
   player.reload()
-  expect text_of(player, "#shift") == "Shift 2" and stock(player) == unfinished
+  expect text_of(player, "#shift") == "Shift 1" and stock(player) == "×7 ×5 ×6 ×3 ×2"
+}
+
+test "a shift that was left during its last push has its result recorded on the way back" {
+  tab = open_game()
+  resume_after(tab, 1, whole_shift(1, 0))
+  tab.store(:local, "progress", json.encode(Progress { number: 2, moves: whole_shift(2, 2) }))
+  tab.click("On to shift 2")
+  expect text_of(tab, ".summary p").starts_with("2 of 8")
+  expect finish(tab, 2, 0) == "0, best 2"
+}
+
+test "a shift that was only looked at is still the one that opens next time" {
+  tab = open_game()
+  for _ in 0..2 { tab.click("Next shift") }
+  tab.visit("/")
+  expect text_of(tab, "#shift") == "Shift 3"
 }
