@@ -80,3 +80,11 @@ test "at a rail, the first press of an arrow already moves the coin" {
   // A half's radius is 39, so 40 is the first notch that the rail doesn't hold it back from.
   expect tab.stored(:local, "progress") == `{"number":1,"moves":[{"drop_coin":["half",40]}]}`
 }
+
+test "a double click on Keep playing drops no coin" {
+  tab = open_game()
+  tab.press("p")
+  tab.click("Start over")
+  tab.double_click("Keep playing")
+  expect stock(tab) == full_stock
+}
