@@ -1,5 +1,5 @@
-import test_tabs { wait }
-import ./helpers { aim, canvas, drop_at, full_stock, open_game, stock }
+import test_tabs { css, wait }
+import ./helpers { aim, canvas, drop_at, full_stock, open_game, resume_after, stock, whole_shift }
 
 with test_tabs
 
@@ -87,4 +87,40 @@ test "a double click on Keep playing drops no coin" {
   tab.click("Start over")
   tab.double_click("Keep playing")
   expect stock(tab) == full_stock
+}
+
+test "a double click on a button that goes away makes no move on what was under it" {
+  set_time_limit(2m)
+  tab = open_game()
+  for button in ["Try it again", "On to shift 2"] {
+    resume_after(tab, 1, whole_shift(1, 0))
+    tab.double_click(button)
+    expect stock(tab) == full_stock and tab.is_enabled("Peek, 3 left")
+  }
+
+  tab.click("How to play")
+  tab.double_click("Got it")
+  expect stock(tab) == full_stock and tab.is_enabled("Peek, 3 left")
+
+  tab.press("down")
+  wait(5s)
+  before = stock(tab)
+  for (button, after) in [("Keep playing", before), ("Give it up", full_stock)] {
+    tab.click("Start over")
+    tab.double_click(button)
+    expect stock(tab) == after and tab.is_enabled("Peek, 3 left")
+  }
+}
+
+// A dialog's own button can be over any of these too, depending on the window and its scrolling.
+test "a double click that closes a dialog makes no move on any control behind it" {
+  tab = open_game()
+  behind = tab.bounding_box(css(each("canvas", ".peek", ".drop")))
+  tab.click("How to play")
+  help = css("dialog[open]")
+  front = tab.bounding_box(help)
+  tab.point_at(help, behind.x + 20.0 - front.x, behind.y + 20.0 - front.y)
+  tab.double_click(help)
+  expect tab.count(help) == 0
+  expect stock(tab) == full_stock and tab.is_enabled("Peek, 3 left")
 }
