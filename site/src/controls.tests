@@ -27,6 +27,19 @@ test "letting go outside the machine, or a right click, drops nothing" {
   expect stock(tab) == full_stock
 }
 
+test "a press that's dragged across the machine drops where it's let go, and a tap only aims" {
+  tab = open_game()
+  tab.tap(canvas)
+  expect stock(tab) == full_stock
+
+  aim(tab, :dime, 100)
+  tab.pointer_down()
+  wait(2s)
+  aim(tab, :dime, 300)
+  tab.pointer_up()
+  expect tab.stored(:local, "progress") == `{"number":1,"moves":[{"drop_coin":["dime",300]}]}`
+}
+
 test "a finger aims, and the button drops" {
   tab = open_game()
   tab.finger_down(canvas, 300.0, 300.0)

@@ -16,7 +16,8 @@ pub view Machine() {
     @is_pressed = play.is_aiming and event.button == 0 and not event.touch
   }
 
-  // Letting go outside the machine calls the drop off.
+  // Letting go outside the machine calls the drop off. This hears a click and not a pointerup, so
+  // that the page ignores the rest of a double click on a button that was covering the machine.
   fn release(event: PointerEvent) {
     is_inside = 0.0 <= event.x <= event.width and 0.0 <= event.y <= event.height
     if @is_pressed and is_inside { play.drop_coin() }
@@ -29,7 +30,7 @@ pub view Machine() {
     aria-label={describe(play.current.game.shelf.pieces)}
     on.pointerdown={press(event)}
     on.pointermove={follow(event)}
-    on.pointerup={release(event)}
+    on.click={release(event)}
     on.pointercancel={@is_pressed = false}
     on.mount={await keep_drawing(element)}
   ></canvas>
