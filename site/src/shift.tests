@@ -105,6 +105,9 @@ test "however the shift has gone so far, the next order can be paid in par" (
   }
 }
 
+// No penny is near the edge of this shelf, and the dealer's random drops all push nothing off.
+test "the first order of shift 7698 can be paid" { expect pays_in_par(Shift(7698)) }
+
 fn pays_in_par(take played: Shift) -> Bool {
   for (coin, aim) in copy played.order.drops {
     expect played.play(:drop_coin(coin, aim))
