@@ -51,6 +51,18 @@ const rehearsals = 24
 const last_resort = Order { owed: 1, drops: [] }
 
 pub fn order(current: Shelf, stock: [Coin], shift_number: Int, customer: Int) -> Order {
+  // An order that has a par asks for just what those drops push off.
+  claim result.drops.is_empty() or value(rehearse(current, result.drops)) == result.owed
+
+  // It has none only if no coin that's left would push anything off, from any notch.
+  claim if result.drops.is_empty() {
+    every coin in stock {
+      every place in 0..=furthest_aim / notch {
+        value(rehearse(current, [(coin, notch * place)])) == 0
+      }
+    }
+  }
+
   var rng = random.stream(shift_number, customer + 1), found = last_resort
   for _ in 0..rehearsals {
     var drops = List<(Coin, Int)>()
