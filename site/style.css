@@ -68,8 +68,9 @@ canvas {
   cursor: pointer;
   touch-action: pan-y;
   user-select: none;
-  -webkit-tap-highlight-color: transparent;
 }
+
+.playfield { -webkit-tap-highlight-color: transparent }
 
 /* On a phone the accounts are below the fold, so the header repeats the reserve. */
 .phone-reserve { display: none; margin-right: auto; color: var(--mint) }

@@ -24,16 +24,22 @@ pub view Machine() {
     @is_pressed = false
   }
 
-  <canvas
-    id="machine"
-    role="img"
-    aria-label={describe(play.current.game.shelf.pieces)}
+  // The keys and the Drop button do the same jobs, so this isn't announced as a control.
+  <div
+    class="playfield"
+    role="presentation"
     on.pointerdown={press(event)}
     on.pointermove={follow(event)}
     on.click={release(event)}
     on.pointercancel={@is_pressed = false}
-    on.mount={await keep_drawing(element)}
-  ></canvas>
+  >
+    <canvas
+      id="machine"
+      role="img"
+      aria-label={describe(play.current.game.shelf.pieces)}
+      on.mount={await keep_drawing(element)}
+    ></canvas>
+  </div>
   <p id="forecast" class="sr-only" role="status">
     if play.outlook is some(seen) { {guide.caption(seen.cents, play.wanted, play.sight)} }
   </p>
