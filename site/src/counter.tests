@@ -1,5 +1,8 @@
 import test_tabs { becomes_true, role, wait }
-import ./helpers { aim, canvas, drop_at, open_game, order, text_of }
+import ./coins { Coin }
+import ./helpers { aim, canvas, drop_at, open_game, order, resume_after, text_of }
+import ./shelf { Aim }
+import ./shift { Move }
 
 with test_tabs
 
@@ -39,8 +42,14 @@ test "the right amount isn't enough while the shelf is still moving" {
   expect order(tab) == "Owed 25¢, Fallen 35¢, Over 10¢"
 }
 
-test "an order is 1¢ and shows no par if nothing fell in any rehearsal" {
-  tab = open_game("/?shift=692")
+test "an order is 1¢ and shows no par if the last coin can't push anything off" {
+  coins: List<Coin> = [:penny, :nickel, :dime, :quarter, :penny, :penny, :dime, :penny]
+    + [:dime, :penny, :nickel, :nickel, :dime, :nickel, :dime, :quarter]
+    + [:penny, :dime, :penny, :half, :half, :nickel, :quarter]
+  aims: List<Aim> = [275, 290, 25, 440, 30, 325, 155, 5, 220, 80, 265, 335]
+    + [160, 335, 220, 385, 275, 15, 140, 190, 315, 195, 300]
+  tab = open_game()
+  resume_after(tab, 5049, List.filled_by(aims.size, i => Move.drop_coin(coins[i], aims[i])))
   expect order(tab) == "Owed 1¢, Fallen 0¢, To go 1¢"
-  expect text_of(tab, ".counter hgroup p") == "1 of 8"
+  expect text_of(tab, ".counter hgroup p") == "8 of 8"
 }

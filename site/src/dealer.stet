@@ -34,9 +34,12 @@ fn lay_row(edit loaded: Shelf, edit rng: random.Rng) {
   }
 }
 
+// Each coin, with where it's aimed.
+pub type Drops = List<(Coin, Int)>
+
 // The dealer makes up an order by rehearsing a few drops on a copy of the shelf, and asking for
 // what fell. So `drops` is one way to pay it exactly.
-pub data Order { owed: Owed, drops: List<(Coin, Int)> }
+pub data Order { owed: Owed, drops: Drops }
 
 // Later customers' orders take more drops.
 table drops_to_rehearse(customer: Int) -> Size {
@@ -47,7 +50,7 @@ table drops_to_rehearse(customer: Int) -> Size {
 
 const rehearsals = 24
 
-// This is for when no rehearsal pushed anything off, which can happen even with a full stock.
+// This is for when no single drop can push anything off.
 const last_resort = Order { owed: 1, drops: [] }
 
 pub fn order(current: Shelf, stock: [Coin], shift_number: Int, customer: Int) -> Order {
@@ -63,18 +66,54 @@ pub fn order(current: Shelf, stock: [Coin], shift_number: Int, customer: Int) ->
     }
   }
 
-  var rng = random.stream(shift_number, customer + 1), found = last_resort
+  var rng = random.stream(shift_number, customer + 1), plans = List<Drops>()
   for _ in 0..rehearsals {
-    var drops = List<(Coin, Int)>()
+    var drops = Drops()
     for coin in rng.sample(stock, drops_to_rehearse(customer)) {
       drops.push((coin, notch * rng.between(0, furthest_aim / notch)))
     }
 
+    plans.push(drops)
+  }
+
+  // Now and then every random plan misses, even on a full shelf.
+  pick_order(current, plans) else pick_order(current, single_drops(stock)) else last_resort
+}
+
+// Each kind of coin that's left, at each notch.
+fn single_drops(stock: [Coin]) -> List<Drops> {
+  claim every coin in stock {
+    every place in 0..=furthest_aim / notch { result.has([(coin, notch * place)]) }
+  }
+
+  var plans = List<Drops>()
+  for place in 0..=furthest_aim / notch {
+    invariant every coin in stock {
+      every earlier in 0..place { plans.has([(coin, notch * earlier)]) }
+    }
+
+    plans.append(Coin.all.filter(coin => stock.has(coin)).map(coin => [(coin, notch * place)]))
+  }
+
+  plans
+}
+
+// The first plan that makes a fair order, or else the last one that pushes anything off.
+fn pick_order(current: Shelf, plans: [Drops]) -> Order? {
+  claim if result is some(made) {
+    not made.drops.is_empty() and value(rehearse(current, made.drops)) == made.owed
+  } else {
+    every drops in plans { value(rehearse(current, drops)) == 0 }
+  }
+
+  var found: Order? = none
+  for drops in plans {
     fallen = rehearse(current, drops)
     owed = Owed.of(value(fallen)) else continue
-    found = Order { owed, drops }
+    made = Order { owed, drops }
     is_a_handful = drops.size <= fallen.size <= drops.size + 1
-    if is_a_handful and is_forgiving(current, found) { break }
+    if is_a_handful and is_forgiving(current, made) { return made }
+    found = made
   }
 
   found

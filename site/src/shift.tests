@@ -105,8 +105,12 @@ test "however the shift has gone so far, the next order can be paid in par" (
   }
 }
 
-// No penny is near the edge of this shelf, and the dealer's random drops all push nothing off.
-test "the first order of shift 7698 can be paid" { expect pays_in_par(Shift(7698)) }
+// These are all the shifts in which the dealer's random plans miss for the first customer.
+test "the first order can be paid though no random rehearsal pushed anything off" {
+  number: ShiftNumber =
+    each(692, 1373, 1805, 1928, 2340, 2847, 3027, 3320, 3592, 4842, 6244, 6476, 7698, 8009, 9003)
+  expect pays_in_par(Shift(number))
+}
 
 fn pays_in_par(take played: Shift) -> Bool {
   for (coin, aim) in copy played.order.drops {
