@@ -169,3 +169,30 @@ test "a shift that was only looked at is still the one that opens next time" {
   tab.visit("/")
   expect text_of(tab, "#shift") == "Shift 3"
 }
+
+// Plays a little of shift 1, and then of a friend's shift 2.
+fn play_two_shifts(tab: BrowserTab) {
+  drop_at(tab, :nickel, 220)
+  tab.visit("/?shift=2")
+  drop_at(tab, :half, 360)
+}
+
+fn expect_first_shift(tab: BrowserTab) {
+  expect text_of(tab, "#shift") == "Shift 1" and stock(tab) == "×7 ×5 ×6 ×3 ×2"
+  expect order(tab) == "Owed 25¢, Fallen 1¢, To go 24¢"
+}
+
+fn expect_second_shift(tab: BrowserTab) {
+  expect text_of(tab, "#shift") == "Shift 2" and stock(tab) == "×7 ×6 ×6 ×3 ×1"
+  expect order(tab) == "Owed 16¢, Fallen 0¢, To go 16¢" and text_of(tab, "#reserve") == "5¢"
+  expect text_of(tab, ".counter hgroup p").starts_with("2 of 8")
+}
+
+test "a move in a friend's shift leaves mine as it was, and the arrow back doesn't ask" {
+  tab = open_game()
+  play_two_shifts(tab)
+  tab.visit("/?shift=1")
+  expect_first_shift(tab)
+  tab.click("Next shift")
+  expect_second_shift(tab)
+}
