@@ -1,0 +1,98 @@
+// The page is compared with a model of the ticket's words, in which nothing is saved or replayed:
+// each shift just has a game, which stays as it is until the player does something in it.
+import random
+import test_tabs { BrowserTab, css, wait }
+import ./coins { money }
+import ./helpers { open_game, stock, text_of }
+
+with test_tabs
+
+// `shown` is the game in this tab, which another tab on the same shift may since have replaced.
+data Player { tab: BrowserTab, shown: Shift }
+
+data Model { games: Map<Int, Shift> = Map(), latest: ShiftNumber = 1 }
+
+fn expect_shown(player: Player) {
+  (tab, game) = (player.tab, player.shown.game)
+  counts = Coin.all.map(kind => "×{game.books.stock.count(other => other == kind)}")
+  fallen = game.receipt()?.paid else worth(game.books.change)
+  expect text_of(tab, "#shift") == "Shift {player.shown.number}"
+  expect stock(tab) == counts.join(" ")
+  expect text_of(tab, ".peek") == "Peek ×{player.shown.peeks_left()}"
+  expect text_of(tab, "#order dd").starts_with("{money(game.owed)}, {money(fallen)},")
+  expect text_of(tab, "#reserve") == money(game.books.reserve)
+  expect text_of(tab, ".counter hgroup p").starts_with("{game.customer() + 1} of 8")
+  expect (tab.count(css(".summary")) == 1) == (game.phase is :over(_))
+}
+
+fn Model.arrive(self, edit player: Player, number: ShiftNumber) {
+  player.shown = copy @games.get(number) else Shift(number)
+  expect_shown(player)
+}
+
+fn Model.follow_link(self, edit player: Player, number: ShiftNumber) {
+  player.tab.visit("/?shift={number}")
+  @arrive(edit player, number)
+}
+
+fn Model.press(edit self, edit player: Player, button: Str, number: ShiftNumber) {
+  player.tab.click(button)
+  @latest = number
+  @arrive(edit player, number)
+}
+
+// It doesn't wait afterward, so the next step may leave a drop in mid-push.
+fn Model.make(edit self, edit player: Player, move: Move) {
+  wait(4500ms)
+  if not player.shown.play(move) { return }
+  if move is :drop_coin(kind, at) { helpers.aim(player.tab, kind, at) }
+  player.tab.press(if move == :peek { "p" } else { "down" })
+  player.shown.skip_ahead()
+  @games[player.shown.number] = copy player.shown
+  @latest = player.shown.number
+}
+
+fn Model.start_afresh(edit self, edit player: Player, ended_button: Str) {
+  wait(4500ms)
+  (number, moves) = (player.shown.number, copy player.shown.moves)
+  is_over = player.shown.game.phase is :over(_)
+  player.tab.click(if is_over { ended_button } else { "Start over" })
+  if not is_over and not moves.is_empty() { player.tab.click("Give it up") }
+  if @games.get(number)?.moves == moves { @games[number] = Shift(number) }
+  @latest = number
+  player.shown = Shift(number)
+  expect_shown(player)
+}
+
+fn Model.take_step(edit self, edit player: Player, edit rng: random.Rng) {
+  number = player.shown.number
+  largest = player.shown.game.books.stock.last() else panic("no run is 24 drops long")
+  match rng.below(12) {
+    0..=3 => @make(edit player, :drop_coin(largest, 5 * rng.between(30, 58)))
+    4 => @make(edit player, :peek)
+    5 => @start_afresh(edit player, if rng.below(2) == 0 { "Start over" } else { "Try it again" })
+    6 => @follow_link(edit player, rng.between(1, 3))
+    7 => {
+      player.tab.visit("/")
+      @arrive(edit player, @latest)
+    }
+    8 | 9 if number > 1 => @press(edit player, "Previous shift", number - 1)
+    else => if player.tab.count(css(".summary")) == 1 {
+      @press(edit player, "On to shift {number + 1}", number + 1)
+    } else {
+      @press(edit player, "Next shift", number + 1)
+    }
+  }
+}
+
+test "whatever two tabs do, each shift is found as it was left" {
+  set_time_limit(3m)
+  var rng = random.new(each(1, 2, 3)), model = Model {}
+  var players = List.filled_by(2, _ => Player { tab: open_game(), shown: Shift(1) })
+  for _ in 0..10 {
+    edit player = players[rng.below(2)]
+    for _ in 0..3 { model.take_step(edit player, edit rng) }
+  }
+
+  for number, _ in model.games { model.follow_link(edit players[0], number) }
+}
