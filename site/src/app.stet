@@ -1,5 +1,6 @@
 import widgets/dialog
 import widgets/shortcuts
+import widgets/toasts
 import widgets/tooltips
 import ./accounts { Accounts }
 import ./controls { Controls }
@@ -15,8 +16,10 @@ import ./summary { Summary }
 // Every control makes its move through `make_move`, which then saves it.
 claim never uses shift.Shift.play except [play.make_move, shift.replay]
 
-// `keep` writes over whatever is saved, so only a move may call it.
+// Only a move writes over a saved game, and only starting over throws one away.
+claim never uses saved.write except [saved.keep, saved.discard]
 claim never uses saved.keep except [play.make_move]
+claim never uses saved.discard except [play.start_over]
 
 view Page() {
   var listener = shortcuts.Listener()
@@ -38,6 +41,7 @@ view Page() {
     </div>
     <Legend/>
     <Accounts/>
+    <toasts.ToastList/>
     <tooltips.Tooltips/>
     <dialog.ConfirmDialog/>
   </main>

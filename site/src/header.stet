@@ -7,7 +7,7 @@ import ./play
 import ./shift { ShiftNumber }
 import ./sound
 
-action change_shift(number: ShiftNumber) {
+action start_over() {
   skip if running
 
   if play.is_under_way {
@@ -20,7 +20,7 @@ action change_shift(number: ShiftNumber) {
     if not is_sure { return }
   }
 
-  play.start(number)
+  play.start_over()
 }
 
 pub view Header() {
@@ -32,7 +32,14 @@ pub view Header() {
     <ShiftButton step={-1} label="Previous shift"><Icon name={icons.chevron_left}/></ShiftButton>
     <b id="shift">"Shift {play.current.number}"</b>
     <ShiftButton step={1} label="Next shift"><Icon name={icons.chevron_right}/></ShiftButton>
-    <ShiftButton step={0} label="Start over"><Icon name={icons.rotate_ccw}/></ShiftButton>
+    <button
+      class="ghost icon"
+      aria-label="Start over"
+      data-tip="Start over"
+      on.click={start_over()}
+    >
+      <Icon name={icons.rotate_ccw}/>
+    </button>
     <button
       class="ghost icon"
       aria-label="How to play"
@@ -62,7 +69,7 @@ view ShiftButton(step: Int, label: Str, children: view()) {
     aria-label={label}
     data-tip={label}
     disabled={@target is none}
-    on.click={if @target is some(number) { change_shift(number) }}
+    on.click={if @target is some(number) { play.go_to(number) }}
   >
     children()
   </button>

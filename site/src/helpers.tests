@@ -16,8 +16,8 @@ pub fn open_game(address: Str = "/") -> BrowserTab {
 
 // Reloads the page as if the player had made these moves, which is quicker than making them.
 pub fn resume_after(tab: BrowserTab, number: Int, moves: List<Move>) {
-  tab.store(:local, "progress", "\{\"number\":{number},\"moves\":{json.encode(moves)}}")
-  tab.visit("/")
+  tab.store(:local, "progress/{number}", "\{\"number\":{number},\"moves\":{json.encode(moves)}}")
+  tab.visit("/?shift={number}")
 }
 
 // How many coins of each kind the buttons offer, from the penny to the half.

@@ -1,5 +1,4 @@
 // The shift that's being played, and what the player can do in it.
-import router
 import ./coins { Coin, worth }
 import ./forecast { Forecast, Sight, foresee }
 import ./saved
@@ -39,12 +38,18 @@ pub live outlook: Forecast? = if @is_aiming {
   none
 }
 
-// Goes to another shift, or starts this one over.
-pub fn start(number: ShiftNumber) {
-  saved.leave(@current, number)
-  @current = if number == @current.number { Shift(number) } else { saved.open(number) }
+fn show(take arrived: Shift) {
+  @current = arrived
   @change_tray = Tray.holding(@current.game.books.change)
-  router.replace("?shift={number}")
+  saved.make_latest(@current.number)
+}
+
+// Every move has been saved already, so leaving a shift gives nothing up.
+pub fn go_to(number: ShiftNumber) { show(saved.open(number)) }
+
+pub fn start_over() {
+  saved.discard(@current)
+  show(Shift(@current.number))
 }
 
 pub fn choose(kind: Coin) {
@@ -64,6 +69,7 @@ fn make_move(move: Move) {
 
   if not @current.play(move) { return }
   saved.keep(@current)
+  saved.make_latest(@current.number)
   if move is :drop_coin(dropped, _) {
     sound.wake()
     sound.clink(dropped, delay: F64(landed_tick) * tick_ms / 1000.0)

@@ -3,26 +3,11 @@
 import json { Json }
 import router
 import storage
+import widgets/toasts
 import ./shift { Move, Shift, ShiftNumber }
 
 data Progress { number: ShiftNumber = 1, moves: List<Move> = [] }
-Progress is Json
-
-fn Progress.of(played: Shift) -> Progress {
-  Progress { number: played.number, moves: played.moves }
-}
-
-// A link or another tab can leave the save holding a different game from the one that's `left`.
-fn Progress.move_on(edit self, left: Progress, next: ShiftNumber) {
-  // Saved moves are thrown away just when they're the very game that the player is leaving.
-  claim if old self == left or (old @moves).is_empty() {
-    @number == next and @moves.is_empty()
-  } else {
-    identical(self, old self)
-  }
-
-  if self == left or @moves.is_empty() { self = Progress { number: next } }
-}
+Progress is Json { is_saved = true }
 
 // For each shift, the most customers that have been paid exactly.
 data Bests { exact: Map<Int, Int> = Map() }
@@ -38,25 +23,82 @@ fn Bests.record(edit self, number: Int, exact: Size) {
   @exact[number] = max(exact, @exact.get(number) else 0)
 }
 
-live progress = storage.slot("progress", Progress {})
 live bests = storage.slot("bests", Bests {})
+live latest = storage.slot<ShiftNumber?>("latest", none, shows_notice: false)
 
-// The shift that the address names, or else the one that was played last.
-pub fn resume() -> Shift { open(number_in_address() else @progress.value.number) }
+// The page used to keep just one game, here. It stands in until that shift is saved again.
+live older_save = storage.slot("progress", Progress {})
 
-// That shift as it was left, if it's the one that's saved, and otherwise from its start.
-pub fn open(number: ShiftNumber) -> Shift {
-  last = @progress.value
-  if number == last.number { shift.replay(number, last.moves) } else { Shift(number) }
+// The games that the browser has refused to store, which last until the page is closed.
+var unsaved = Map<Int, List<Move>>()
+
+// A browser has no lock on its storage, so tabs that shared a key could undo each other's saves.
+fn key_of(number: ShiftNumber) -> Text { "progress/{number}" }
+
+pub proof fn shifts_share_no_key(one: ShiftNumber, other: ShiftNumber) {
+  claim (key_of(one) == key_of(other)) == (one == other)
 }
+
+fn read(number: ShiftNumber) -> List<Move> {
+  if @unsaved.get(number) is some(moves) { return moves }
+  if Storage.get(:local, key_of(number)) is some(text) {
+    return json.try_decode<Progress>(text)?.moves else []
+  }
+
+  if @older_save.value.number == number { @older_save.value.moves } else { [] }
+}
+
+fn write(number: ShiftNumber, moves: List<Move>) {
+  claim before Storage.set(_, key, _) { key == key_of(number) }
+
+  if Storage.set(:local, key_of(number), json.encode(Progress { number, moves })) {
+    _ = @unsaved.swap_remove(number)
+    return
+  }
+
+  if not @unsaved.has(number) {
+    toasts.show("Your changes couldn't be saved on this device.", kind: :error, duration: 0s)
+  }
+
+  @unsaved[number] = moves
+}
+
+// The shift that the address names, or else the one that was last moved in or reached by a button.
+pub fn resume() -> Shift {
+  open(number_in_address() else @latest.value else @older_save.value.number)
+}
+
+// That shift as it was left, or from its start if it has never been played.
+pub fn open(number: ShiftNumber) -> Shift { shift.replay(number, read(number)) }
 
 fn number_in_address() -> ShiftNumber? { ShiftNumber.of(try router.query("shift")?.to_int()) }
 
-pub fn keep(played: Shift) { @progress.set(Progress.of(played)) }
+// The address names it too, so that a reload stays on this shift whatever other tabs have done.
+pub fn make_latest(number: ShiftNumber) {
+  @latest.set(number)
+  if number_in_address() != number { router.replace("?shift={number}") }
+}
 
-pub fn leave(played: Shift, next: ShiftNumber) {
-  left = Progress.of(played)
-  @progress.change(it => it.move_on(left, next))
+pub fn keep(played: Shift) {
+  claim before write(number, moves) { number == played.number and moves == played.moves }
+  claim write called
+
+  write(played.number, played.moves)
+}
+
+// Another tab may have saved a different game of this shift, and that one is left alone.
+pub fn discard(played: Shift) {
+  claim before write(number, moves) {
+    number == played.number
+      and moves.is_empty()
+      and last read(number) returned found
+      and found == played.moves
+  }
+
+  claim read(played.number) called
+  claim after read(_) returned found { found != played.moves or write called }
+
+  if read(played.number) == played.moves { write(played.number, []) }
 }
 
 pub fn best(number: Int) -> Int? { @bests.value.exact.get(number) }

@@ -26,7 +26,7 @@ test "an address names a shift, and one that makes no sense is ignored" {
 
 test "a damaged save gives a fresh shift" {
   tab = open_game()
-  tab.store(:local, "progress", `{"number":-4,"moves":[7]}`)
+  tab.store(:local, each("progress", "progress/1", "latest"), `{"number":-4,"moves":[7]}`)
   tab.reload()
   expect text_of(tab, "#shift") == "Shift 1" and stock(tab) == full_stock
 }
@@ -90,7 +90,7 @@ test "two tabs that end different shifts at once both keep their results" {
   expect finish(tabs[0], 2, 0) == "0, best 8" and finish(tabs[1], 1, 0) == "0, best 8"
 }
 
-test "a link to another shift starts it afresh, and leaves the save alone until a move is made" {
+test "a link to another shift starts it afresh, and it's not the latest until a move is made" {
   tab = open_game()
   drop_at(tab, :nickel, 220)
   tab.visit("/?shift=2")
@@ -136,13 +136,13 @@ test "no button loses another tab's unfinished shift, and one that leads to it r
   tab = open_game()
   for button in buttons {
     resume_after(tab, number, moves)
-    tab.store(:local, "progress", unfinished)
+    tab.store(:local, "progress/2", unfinished)
     tab.click(button)
-    if moves == [:peek] { tab.click("Give it up") }
+    if moves == [:peek] and button == "Start over" { tab.click("Give it up") }
 
     has_arrived = number != 2 and text_of(tab, "#shift") == "Shift 2"
     expect stock(tab) == if has_arrived { "×7 ×5 ×6 ×3 ×2" } else { full_stock }
-    expect tab.stored(:local, "progress") == unfinished
+    expect tab.stored(:local, "progress/2") == unfinished
   }
 }
 
@@ -157,7 +157,7 @@ test "looking through the shifts in one tab leaves another's game to be reloaded
 test "a shift that was left during its last push has its result recorded on the way back" {
   tab = open_game()
   resume_after(tab, 1, whole_shift(1, 0))
-  tab.store(:local, "progress", json.encode(Progress { number: 2, moves: whole_shift(2, 2) }))
+  tab.store(:local, "progress/2", json.encode(Progress { number: 2, moves: whole_shift(2, 2) }))
   tab.click("On to shift 2")
   expect text_of(tab, ".summary p").starts_with("2 of 8")
   expect finish(tab, 2, 0) == "0, best 2"
@@ -195,4 +195,96 @@ test "a move in a friend's shift leaves mine as it was, and the arrow back doesn
   expect_first_shift(tab)
   tab.click("Next shift")
   expect_second_shift(tab)
+}
+
+test "starting over throws away that shift's game, and no other" {
+  tab = open_game()
+  play_two_shifts(tab)
+  tab.click("Start over")
+  tab.click("Give it up")
+  for _ in 0..2 {
+    expect text_of(tab, "#shift") == "Shift 2" and stock(tab) == full_stock
+    expect order(tab) == "Owed 11¢, Fallen 0¢, To go 11¢"
+    tab.reload()
+  }
+
+  tab.click("Previous shift")
+  expect_first_shift(tab)
+}
+
+test "an ended game is kept, with its summary, until it's tried again" {
+  tab = open_game()
+  for _ in 0..2 {
+    drop_at(tab, :half, 220)
+    wait(3s)
+  }
+
+  tab.click("On to shift 2")
+  tab.click("Previous shift")
+  expect text_of(tab, ".summary h2") == "Your reserve is gone"
+  tab.click("Try it again")
+  expect stock(tab) == full_stock and text_of(tab, "#reserve") == "35¢"
+}
+
+test "tabs on different shifts each keep their game, and a third opens that of the later drop" {
+  (first, second) = (open_game(each("/", "/?shift=1")), open_game("/?shift=2"))
+  first.click("Drop")
+  drop_at(second, :half, 360)
+  second.reload()
+  first.reload()
+  expect_first_shift(first)
+  expect_second_shift(second)
+  expect_second_shift(open_game())
+}
+
+test "a drop that's left in mid-push still counts" {
+  tab = open_game()
+  tab.click("Drop")
+  tab.click("Next shift")
+  wait(3s)
+  expect stock(tab) == full_stock and order(tab) == "Owed 11¢, Fallen 0¢, To go 11¢"
+  tab.click("Previous shift")
+  expect_first_shift(tab)
+}
+
+test "the one game that the page used to save outlasts moves elsewhere, until it's given up" {
+  tab = open_game()
+  tab.store(:local, "progress", `{"number":1,"moves":[{"drop_coin":["nickel",40]}]}`)
+  tab.visit("/?shift=3")
+  expect stock(tab) == full_stock
+  tab.click("Drop")
+  tab.visit("/?shift=1")
+  expect order(tab) == "Owed 7¢, Fallen 0¢, To go 7¢" and text_of(tab, "#reserve") == "40¢"
+
+  tab.click("Start over")
+  tab.click("Give it up")
+  tab.reload()
+  expect stock(tab) == full_stock
+}
+
+test "the shift and the bests that the page used to save still open" {
+  tab = open_game()
+  tab.store(:local, "progress", json.encode(Progress { number: 2, moves: whole_shift(2, 0) }))
+  tab.store(:local, "bests", `{"exact":[[2,5]]}`)
+  tab.visit("/")
+  expect text_of(tab, "#shift") == "Shift 2" and tab.is_visible("Your best on this shift is 5.")
+}
+
+test "if storage is full the page says so, and the arrows still lose nothing" {
+  tab = open_game("/?shift=2")
+  tab.click("Previous shift")
+  tab.set_storage_full(true)
+  tab.click("Drop")
+  expect tab.is_visible("Your changes couldn't be saved on this device.")
+  tab.click("Next shift")
+  tab.click("Previous shift")
+  expect_first_shift(tab)
+
+  tab.set_storage_full(false)
+  tab.press("p")
+  tab.click("Next shift")
+  tab.click("Previous shift")
+  expect tab.is_disabled("Peek, 2 left")
+  tab.reload()
+  expect_first_shift(tab)
 }

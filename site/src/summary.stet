@@ -30,9 +30,9 @@ pub view Summary(ending: Ending) {
       <p>"Your best on this shift is {best}."</p>
     }
     <div class="row">
-      <button autofocus on.click={play.start(@number)}>"Try it again"</button>
+      <button autofocus on.click={play.start_over()}>"Try it again"</button>
       if ShiftNumber.of(@number + 1) is some(next) {
-        <button class="primary" on.click={play.start(next)}>"On to shift {next}"</button>
+        <button class="primary" on.click={play.go_to(next)}>"On to shift {next}"</button>
       }
     </div>
   </section>
