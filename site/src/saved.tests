@@ -288,3 +288,13 @@ test "if storage is full the page says so, and the arrows still lose nothing" {
   tab.reload()
   expect_first_shift(tab)
 }
+
+// The browser may bring the earlier page back just as it was, without loading it again.
+test "the browser's Back button finds the moves that were made since" {
+  tab = open_game("/?shift=1")
+  tab.visit("/?shift=2")
+  tab.click("Previous shift")
+  tab.click("Drop")
+  tab.back()
+  expect_first_shift(tab)
+}
