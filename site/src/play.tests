@@ -8,7 +8,7 @@ import ./helpers { open_game, stock, text_of }
 with test_tabs
 
 // `shown` is the game in this tab, which another tab on the same shift may since have replaced.
-data Player { tab: BrowserTab, shown: Shift }
+data Player { tab: BrowserTab, shown: Shift, can_go_back: Bool = false }
 
 data Model { games: Map<Int, Shift> = Map(), latest: ShiftNumber = 1 }
 
@@ -30,9 +30,21 @@ fn Model.arrive(self, edit player: Player, number: ShiftNumber) {
   expect_shown(player)
 }
 
-fn Model.follow_link(self, edit player: Player, number: ShiftNumber) {
-  player.tab.visit("/?shift={number}")
-  @arrive(edit player, number)
+fn Model.arrive_by_address(self, edit player: Player) {
+  (_, named) = player.tab.address().cut('=')
+  @arrive(edit player, ShiftNumber.of(named?.to_int() else 0) else @latest)
+}
+
+fn Model.follow_link(self, edit player: Player, address: Str) {
+  player.can_go_back = address != player.tab.address()
+  player.tab.visit(address)
+  @arrive_by_address(edit player)
+}
+
+fn Model.go_back(self, edit player: Player) {
+  player.can_go_back = false
+  player.tab.back()
+  @arrive_by_address(edit player)
 }
 
 fn Model.press(edit self, edit player: Player, button: Str, number: ShiftNumber) {
@@ -67,16 +79,14 @@ fn Model.start_afresh(edit self, edit player: Player, ended_button: Str) {
 fn Model.take_step(edit self, edit player: Player, edit rng: random.Rng) {
   number = player.shown.number
   largest = player.shown.game.books.stock.last() else panic("no run is 24 drops long")
-  match rng.below(12) {
+  match rng.below(14) {
     0..=3 => @make(edit player, :drop_coin(largest, 5 * rng.between(30, 58)))
     4 => @make(edit player, :peek)
     5 => @start_afresh(edit player, if rng.below(2) == 0 { "Start over" } else { "Try it again" })
-    6 => @follow_link(edit player, rng.between(1, 3))
-    7 => {
-      player.tab.visit("/")
-      @arrive(edit player, @latest)
-    }
-    8 | 9 if number > 1 => @press(edit player, "Previous shift", number - 1)
+    6 => @follow_link(edit player, "/?shift={rng.between(1, 3)}")
+    7 => @follow_link(edit player, "/")
+    8 | 9 if player.can_go_back => @go_back(edit player)
+    8..=11 if number > 1 => @press(edit player, "Previous shift", number - 1)
     else => if player.tab.count(css(".summary")) == 1 {
       @press(edit player, "On to shift {number + 1}", number + 1)
     } else {
@@ -94,5 +104,5 @@ test "whatever two tabs do, each shift is found as it was left" {
     for _ in 0..3 { model.take_step(edit player, edit rng) }
   }
 
-  for number, _ in model.games { model.follow_link(edit players[0], number) }
+  for number, _ in model.games { model.follow_link(edit players[0], "/?shift={number}") }
 }
