@@ -1,4 +1,5 @@
 // The shift that's being played, and what the player can do in it.
+import browser
 import ./coins { Coin, worth }
 import ./forecast { Forecast, Sight, foresee }
 import ./saved
@@ -41,15 +42,18 @@ pub live outlook: Forecast? = if @is_aiming {
 fn show(take arrived: Shift) {
   @current = arrived
   @change_tray = Tray.holding(@current.game.books.change)
-  saved.make_latest(@current.number)
 }
 
 // Every move has been saved already, so leaving a shift gives nothing up.
-pub fn go_to(number: ShiftNumber) { show(saved.open(number)) }
+pub fn go_to(number: ShiftNumber) {
+  show(saved.open(number))
+  saved.make_latest(number)
+}
 
 pub fn start_over() {
   saved.discard(@current)
   show(Shift(@current.number))
+  saved.make_latest(@current.number)
 }
 
 pub fn choose(kind: Coin) {
@@ -102,6 +106,12 @@ task run_machine {
       tick()
     }
   }
+}
+
+// Back and Forward may revive this page without loading it, after its shift has been played on.
+task resume_when_revived {
+  window.on_pageshow(event => if event.persisted { show(saved.resume()) })
+  await until false
 }
 
 task see_customer_off {
