@@ -94,3 +94,20 @@ test "a broken reserve pays what it has, and leaving the ended shift needs no as
   tab.click("Next shift")
   expect text_of(tab, "#shift") == "Shift 2"
 }
+
+test "pressing Enter through the shifts doesn't throw away an ended game on the way" {
+  tab = open_game()
+  resume_after(tab, 2, whole_shift(2, 0))
+  expect tab.is_focused("Try it again")
+  tab.press_in("Previous shift", "enter")
+  tab.press_in("Next shift", "enter")
+  tab.press("enter")
+  expect text_of(tab, "#shift") == "Shift 3"
+  tab.click("Previous shift")
+  expect text_of(tab, ".summary h2") == "Your reserve is gone"
+
+  // A game that ends in front of the player still hands them the button.
+  tab.click("Previous shift")
+  cause_avalanches(tab)
+  expect tab.is_focused("Try it again")
+}
