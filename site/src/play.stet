@@ -19,6 +19,9 @@ pub var aim: Aim = furthest_aim / 2
 pub var change_tray = Tray.holding(@current.game.books.change)
 var chosen = Coin.nickel
 
+// Whether the player has come to this shift by a button, and made no move since.
+pub var is_browsing = false
+
 pub live phase = @current.game.phase
 pub live is_aiming = @phase == :aiming
 pub live is_under_way = not @current.moves.is_empty() and @phase is not :over(_)
@@ -47,6 +50,7 @@ fn show(take arrived: Shift) {
 // Every move has been saved already, so leaving a shift gives nothing up.
 pub fn go_to(number: ShiftNumber) {
   show(saved.open(number))
+  @is_browsing = true
   saved.make_latest(number)
 }
 
@@ -72,6 +76,7 @@ fn make_move(move: Move) {
   claim after Shift.play(_, _) returned true { saved.keep called }
 
   if not @current.play(move) { return }
+  @is_browsing = false
   saved.keep(@current)
   saved.make_latest(@current.number)
   if move is :drop_coin(dropped, _) {

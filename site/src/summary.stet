@@ -30,7 +30,8 @@ pub view Summary(ending: Ending) {
       <p>"Your best on this shift is {best}."</p>
     }
     <div class="row">
-      <button autofocus on.click={play.start_over()}>"Try it again"</button>
+      // If this took the focus from an arrow, the next Enter would throw the game away.
+      <button autofocus={not play.is_browsing} on.click={play.start_over()}>"Try it again"</button>
       if ShiftNumber.of(@number + 1) is some(next) {
         <button class="primary" on.click={play.go_to(next)}>"On to shift {next}"</button>
       }
