@@ -298,3 +298,12 @@ test "the browser's Back button finds the moves that were made since" {
   tab.back()
   expect_first_shift(tab)
 }
+
+// This is what a tab writes if it ends shift 1 within a few milliseconds, and hasn't yet heard.
+test "a best result outlasts another tab's that's saved at the same moment" {
+  tab = open_game()
+  expect finish(tab, 2, 2) == "2"
+  tab.store(:local, "bests", `{"exact":[[1,8]]}`)
+  wait(1s)
+  expect finish(tab, 2, 0) == "0, best 2" and finish(tab, 1, 0) == "0, best 8"
+}
