@@ -127,9 +127,10 @@ task see_customer_off {
   @current.call_next()
 }
 
+// A tab that ends another shift in the same moment may write over this result, so it's put back.
 task record_result {
   run while @phase is :over(_)
-  restart on @current.number
+  restart on @current.number, saved.best(@current.number)
 
   saved.keep_best(@current.number, @current.game.exact_count())
 }
