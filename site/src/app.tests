@@ -1,5 +1,5 @@
-import test_tabs { css }
-import ./helpers { canvas, full_stock, open_game, stock, text_of }
+import test_tabs { BoundingBox, css, wait }
+import ./helpers { aim, canvas, full_stock, open_game, order, stock, text_of }
 
 with test_tabs
 
@@ -34,4 +34,25 @@ test "on a phone, the reserve, the order and the Drop button are on one screen" 
 test "the page survives random use" {
   set_time_limit(180s)
   open_game().run_random_steps(40)
+}
+
+fn is_within(inner: BoundingBox, outer: BoundingBox) -> Bool {
+  outer.x <= inner.x
+    and inner.x + inner.width <= outer.x + outer.width
+    and outer.y <= inner.y
+    and inner.y + inner.height <= outer.y + outer.height
+}
+
+test "on a phone that's held sideways, a coin can be aimed and dropped without scrolling" {
+  (width, height) = each((667, 375), (844, 390), (900, 650))
+  tab = open_game()
+  tab.resize(width, height)
+  screen = BoundingBox { x: 0.0, y: 0.0, width: F64(width), height: F64(height) }
+  expect is_within(tab.bounding_box(canvas), screen) and is_within(tab.bounding_box("Drop"), screen)
+
+  aim(tab, :nickel, 40)
+  tab.click("Drop")
+  wait(2s)
+  expect order(tab) == "Owed 25¢, Fallen 25¢, To go 0¢"
+  expect tab.stored(:local, "progress/1") == `{"number":1,"moves":[{"drop_coin":["nickel",40]}]}`
 }

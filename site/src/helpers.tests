@@ -27,7 +27,8 @@ pub const full_stock = "×7 ×6 ×6 ×3 ×2"
 
 pub fn aim(tab: BrowserTab, coin: Coin, at: Int) {
   tab.press("{Int(coin) + 1}")
-  tab.point_at(canvas, 300.0 + F64(at - 220) / 0.98, 200.0)
+  scale = tab.bounding_box(canvas).width / 600.0
+  tab.point_at(canvas, scale * (300.0 + F64(at - 220) / 0.98), scale * 200.0)
 }
 
 // Drops a coin with the mouse, and waits for the stroke to end.
