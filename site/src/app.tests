@@ -1,5 +1,7 @@
-import test_tabs { BoundingBox, css, wait }
-import ./helpers { aim, canvas, full_stock, open_game, order, stock, text_of }
+import test_tabs { BoundingBox, BrowserTab, css, open_blank_tab, wait }
+import ./helpers {
+  aim, canvas, drop_at, full_stock, open_game, order, resume_after, stock, text_of, whole_shift,
+}
 
 with test_tabs
 
@@ -55,4 +57,75 @@ test "on a phone that's held sideways, a coin can be aimed and dropped without s
   wait(2s)
   expect order(tab) == "Owed 25¢, Fallen 25¢, To go 0¢"
   expect tab.stored(:local, "progress/1") == `{"number":1,"moves":[{"drop_coin":["nickel",40]}]}`
+}
+
+// Each of these is wholly in the window, and overlaps none of the others.
+fn expect_in_view(tab: BrowserTab, width: Int, height: Int, selectors: [Str]) {
+  screen = BoundingBox { x: 0.0, y: 0.0, width: F64(width), height: F64(height) }
+  var seen = List<BoundingBox>(), misfits = List<Text>()
+  for selector in selectors {
+    boxes = tab.bounding_boxes(css(selector))
+    expect not boxes.is_empty()
+    for box in boxes {
+      if not is_within(box, screen) or seen.any(other => other.overlaps(box)) {
+        misfits.push("{selector} at {width} by {height}")
+      }
+
+      seen.push(box)
+    }
+  }
+
+  expect misfits == []
+}
+
+// The sizes lie on both sides of each point where the layout changes, and go up to a square.
+fn expect_fit_in_wide_windows(tab: BrowserTab, machine: [Str]) {
+  for width in [667, 844, 900, 940, 941, 1280, 2560] {
+    for height in [375, 390, 519, 520, 619, 620, 650, width - 1] {
+      tab.resize(width, height)
+      reserve = if tab.is_visible(css(".phone-reserve")) { ".phone-reserve" } else { "#reserve" }
+      figures = ["h1, header button, #shift", ".counter hgroup, #order dd, #speech", reserve]
+      expect_in_view(tab, width, height, machine + figures + [".controls button"])
+      expect not tab.overflows_horizontally(css("html"))
+      expect not tab.overflows_horizontally(css(".counter"))
+
+      // The picture keeps its shape, and is no smaller than on a small upright phone.
+      picture = tab.bounding_box(canvas)
+      expect picture.width >= 300.0 and picture.height.is_near(picture.width * 620.0 / 600.0, 1.0)
+    }
+  }
+}
+
+// A touch screen has larger buttons, and this shift has the longest number and the longest remark.
+test "all that's needed to play is in view at once, in any window that's wider than it's tall" {
+  set_time_limit(3m)
+  tab = open_blank_tab()
+  if each(false, true) { tab.add_touch_screen() }
+  tab.visit("/?shift=9998")
+  tab.set_frame_rate(4)
+  expect_fit_in_wide_windows(tab, ["canvas"])
+}
+
+test "the summary and its buttons are in view, in any window that's wider than it's tall" {
+  set_time_limit(3m)
+  tab = open_blank_tab()
+  if each(false, true) { tab.add_touch_screen() }
+  tab.store(:local, "bests", `{"exact":[[9998,8]]}`)
+  resume_after(tab, 9998, whole_shift(9998, 6))
+  tab.set_frame_rate(4)
+  expect tab.is_visible("Your best on this shift is 8.")
+  expect_fit_in_wide_windows(tab, [".summary"])
+}
+
+test "after two halves down the middle, both of the summary's buttons are in a short window" {
+  (width, height) = each((667, 375), (844, 390), (900, 650))
+  tab = open_game()
+  tab.resize(width, height)
+  for _ in 0..2 {
+    drop_at(tab, :half, 220)
+    wait(3s)
+  }
+
+  expect text_of(tab, ".summary button") == "Try it again, On to shift 2"
+  expect_in_view(tab, width, height, ["header button", ".summary button", ".controls button"])
 }
