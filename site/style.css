@@ -87,3 +87,40 @@ canvas {
   main > header { flex-wrap: wrap; justify-content: center; gap: 0 }
   h1 { flex-basis: 100%; font-size: 1.1rem; text-align: center }
 }
+
+/* A wide window that's too small for three columns has the machine at its full height, and the
+   header, the customer and the buttons beside it. Other style sheets repeat this query. */
+@media (orientation: landscape) and (min-width: 560px) and ((max-width: 940px) or (max-height: 619px)) {
+  .phone-reserve { display: block }
+
+  main {
+    --machine-width: min((100dvh - 16px) * 600 / 620, 100vw - 350px);
+
+    grid-template:
+      "machine header" auto
+      "machine counter" 1fr
+      "machine controls" auto
+      "legend legend" auto
+      "accounts accounts" auto
+      / var(--machine-width) minmax(0, 440px);
+    gap: 6px 10px;
+    padding: 8px 8px 24px;
+  }
+
+  main > header { flex-wrap: wrap; justify-content: space-between; gap: 0 }
+  h1 { flex: 1 0 calc(100% - 7rem); font-size: 0.9rem; text-align: start }
+  .phone-reserve { flex: 0 0 7rem; margin: 0; text-align: end }
+
+  .machine { display: contents }
+  .playfield { grid-area: machine }
+  canvas { border-radius: 14px; box-shadow: 0 0 0 2px #a5762a }
+
+  @media (min-height: 520px) {
+    main {
+      grid-template-areas: "machine header" "machine counter" "machine legend" "machine controls" "accounts accounts";
+      grid-template-rows: auto auto 1fr auto auto;
+    }
+
+    main > aside { align-self: center }
+  }
+}

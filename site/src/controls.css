@@ -1,6 +1,5 @@
 .controls {
   display: flex;
-  flex-wrap: wrap;
   align-items: center;
   gap: 8px;
   padding: 0 14px 12px;
@@ -44,5 +43,19 @@
 .half { background: linear-gradient(#bd84c9, #f6d6f5) }
 
 @media (max-width: 480px) {
+  .controls { flex-wrap: wrap }
+  .stock { flex-basis: 100% }
+}
+
+@media (orientation: landscape) and (min-width: 560px) and ((max-width: 940px) or (max-height: 619px)) {
+  .controls {
+    grid-area: controls;
+    flex-wrap: wrap;
+    gap: 6px;
+    padding: 6px;
+    border-radius: 14px;
+    background: #3a0d16;
+  }
+
   .stock { flex-basis: 100% }
 }

@@ -46,7 +46,7 @@ dd { margin: 0; font: bold 1.6rem/1.15 var(--font-heading) }
   from { opacity: 0; translate: -40px 0 }
 }
 
-@media (max-width: 940px) {
+@media (max-width: 940px), (orientation: landscape) and (max-height: 619px) {
   .counter { grid-template-columns: 46px 1fr auto; align-items: center; gap: 6px 8px; padding: 10px }
   .portrait { width: 46px }
   hgroup { text-align: start }
@@ -57,4 +57,18 @@ dd { margin: 0; font: bold 1.6rem/1.15 var(--font-heading) }
   .owed { padding: 0; border: 0 }
   .owed dd { font-size: 1.5rem }
   #speech { grid-column: 1 / -1; min-height: 2.2em; font-size: 0.8rem }
+}
+
+@media (orientation: landscape) and (min-width: 560px) and ((max-width: 940px) or (max-height: 619px)) {
+  .counter {
+    grid-template: "name name order" "portrait speech speech" / 40px 1fr auto;
+    gap: 4px 8px;
+    padding: 6px 10px 8px;
+    border-radius: 14px;
+  }
+
+  hgroup { grid-area: name }
+  dl { grid-area: order }
+  .portrait { grid-area: portrait; width: 40px }
+  #speech { grid-area: speech; align-self: stretch; padding: 2px 8px; line-height: 1.3 }
 }

@@ -19,6 +19,12 @@ p { margin: 0 }
 .stars { color: #ffffff26; font-size: clamp(1.5rem, 5vw, 2.3rem); line-height: 1.2; letter-spacing: 3px }
 .won { color: #ffd75e; text-shadow: 0 0 14px #ffb62e99 }
 
+@media (orientation: landscape) and (min-width: 560px) and ((max-width: 940px) or (max-height: 619px)) {
+  .summary { position: relative; inset: auto; grid-area: machine; align-self: center; margin: 10px; padding: 14px 10px }
+  h2 { font-size: 1.3rem }
+  .stars { font-size: 1.5rem }
+}
+
 @keyframes appear {
   from { opacity: 0 }
 }
