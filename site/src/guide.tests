@@ -1,4 +1,4 @@
-import test_tabs { wait }
+import test_tabs { BrowserTab, TestColor, wait }
 import ./helpers { aim, canvas, drop_at, open_game, order, text_of }
 
 with test_tabs
@@ -83,4 +83,29 @@ test "once the chosen coin has run out, a peek is of the one that's in the chute
   expect order(tab) == "Owed 25¢, Fallen 21¢, To go 4¢"
   drop_at(tab, :half, 100)
   expect order(tab) == "Owed 25¢, Fallen 46¢, Over 21¢"
+}
+
+// These are the bottom of the ring round the quarter on the left, and the caption's letters.
+fn shows_green(tab: BrowserTab) -> (Bool, Bool) {
+  wait(500ms)
+  letters = List.filled_by(30, i => tab.color_at(canvas, 285.0 + F64(i), 507.0))
+  (is_green(tab.color_at(canvas, 88.0, 476.0)), letters.any(is_green))
+}
+
+fn is_green(color: TestColor) -> Bool { color.g > 200 and color.r < 130 }
+
+test "the guide owns up to the coins on the brink, and isn't green while there are any" {
+  tab = open_game()
+  aim(tab, :half, 20)
+  expect text_of(tab, "#forecast") == "At least 25¢ will fall, 62¢ on the brink"
+  expect shows_green(tab) == (false, false)
+  aim(tab, :nickel, 220)
+  expect text_of(tab, "#forecast") == "Nothing is sure to fall, 2¢ on the brink"
+
+  tab.press("p")
+  aim(tab, :nickel, 40)
+  expect text_of(tab, "#forecast") == "Exactly 25¢ will fall"
+  expect shows_green(tab) == (true, true)
+  aim(tab, :half, 20)
+  expect text_of(tab, "#forecast") == "Exactly 35¢ will fall: too much"
 }
