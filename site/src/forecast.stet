@@ -17,6 +17,13 @@ pub fn Shove.teeters(self) -> Bool { not @falls and @to.dy > 0.0 and @to.y + las
 
 pub data Forecast { shoves: List<Shove>, cents: Int }
 
+// What the coins with dotted rings are worth.
+pub fn Forecast.on_brink(self) -> Int {
+  claim result >= 0 and (result > 0) == @shoves.any(it => it.teeters())
+
+  @shoves.filter(it => it.teeters()).sum(it => it.piece.coin.cents)
+}
+
 pub fn foresee(take trial: Shelf, coin: Coin, aim: Int, sight: Sight) -> Forecast {
   spec dropped = (old trial).after_drop(coin, aim)
 
@@ -37,6 +44,9 @@ pub fn foresee(take trial: Shelf, coin: Coin, aim: Int, sight: Sight) -> Forecas
       any piece in dropped.will_fall() { piece.id == ringed.piece.id }
     }
   }
+
+  // A peek leaves no coin in doubt.
+  claim if sight == :peek { not result.shoves.any(it => it.teeters()) }
 
   before = Map.of(trial.pieces, piece => (piece.id, piece))
   trial.place(coin, landing(coin, aim))

@@ -10,18 +10,28 @@ import ./shelf { edge }
 // An arrow for a shorter move than this would only hide the coin's number.
 const shortest_arrow = 8.0
 
+const green: Literal = "#6dffb8"
+
 // Says what will fall, and how that compares with the `wanted` cents that are still owed.
-pub fn caption(cents: Int, wanted: Int, sight: Sight) -> Text {
-  if cents == 0 {
+pub fn caption(seen: Forecast, wanted: Int, sight: Sight) -> Text {
+  // Unless it's too much already, the player is told of all that has a dotted ring.
+  claim if seen.cents <= wanted and seen.on_brink() > 0 {
+    result.ends_with(", {money(seen.on_brink())} on the brink")
+  }
+
+  if seen.cents == 0 {
     return if sight == :peek { "Nothing will fall" } else { "Nothing is sure to fall" }
   }
 
-  amount = "{if sight == :peek { "Exactly" } else { "At least" }} {money(cents)} will fall"
-  if cents > wanted { "{amount}: too much" } else { amount }
+  amount = "{if sight == :peek { "Exactly" } else { "At least" }} {money(seen.cents)} will fall"
+  if seen.cents > wanted { "{amount}: too much" } else { amount }
 }
 
-fn tone(cents: Int, wanted: Int) -> Literal {
-  if cents > wanted { "#ff7a66" } else if cents == wanted { "#6dffb8" } else { "#fff6df" }
+fn tone(seen: Forecast, wanted: Int) -> Literal {
+  // Green says that the change is right, and that no dotted coin could spoil it.
+  claim (result == green) == (seen.cents == wanted and not seen.shoves.any(it => it.teeters()))
+
+  if seen.cents > wanted { "#ff7a66" } else if seen.cents == wanted { green } else { "#fff6df" }
 }
 
 pub fn draw_landing(pen: CanvasRenderingContext2D, coin: Coin, at: Spot) {
@@ -31,7 +41,7 @@ pub fn draw_landing(pen: CanvasRenderingContext2D, coin: Coin, at: Spot) {
 }
 
 pub fn draw(pen: CanvasRenderingContext2D, seen: Forecast, wanted: Int, sight: Sight) {
-  color = tone(seen.cents, wanted)
+  color = tone(seen, wanted)
   draw_edge(pen)
   for shove in seen.shoves {
     if shove.falls { draw_halo(pen, shove, color) }
@@ -42,7 +52,7 @@ pub fn draw(pen: CanvasRenderingContext2D, seen: Forecast, wanted: Int, sight: S
 
   box(pen, 125.0, 493.0, 350.0, 25.0, 12.5)
   fill(pen, "#000000b0")
-  letter(pen, caption(seen.cents, wanted, sight), picture_width / 2.0, 505.0, 17.0, color)
+  letter(pen, caption(seen, wanted, sight), picture_width / 2.0, 505.0, 17.0, color)
 }
 
 // The edge is marked across the coins that hide it, to show how near their centers are.

@@ -41,7 +41,7 @@ pub view Machine() {
     ></canvas>
   </div>
   <p id="forecast" class="sr-only" role="status">
-    if play.outlook is some(seen) { {guide.caption(seen.cents, play.wanted, play.sight)} }
+    if play.outlook is some(seen) { {guide.caption(seen, play.wanted, play.sight)} }
   </p>
 }
 
