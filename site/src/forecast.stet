@@ -19,6 +19,7 @@ pub data Forecast { shoves: List<Shove>, cents: Int }
 
 // What the coins with dotted rings are worth.
 pub fn Forecast.on_brink(self) -> Int {
+  claim result == @shoves.sum(it => if it.teeters() { it.piece.coin.cents } else { 0 })
   claim result >= 0 and (result > 0) == @shoves.any(it => it.teeters())
 
   @shoves.filter(it => it.teeters()).sum(it => it.piece.coin.cents)
@@ -46,7 +47,7 @@ pub fn foresee(take trial: Shelf, coin: Coin, aim: Int, sight: Sight) -> Forecas
   }
 
   // A peek leaves no coin in doubt.
-  claim if sight == :peek { not result.shoves.any(it => it.teeters()) }
+  claim every marked in result.shoves { sight == :guide or not marked.teeters() }
 
   before = Map.of(trial.pieces, piece => (piece.id, piece))
   trial.place(coin, landing(coin, aim))
@@ -54,6 +55,7 @@ pub fn foresee(take trial: Shelf, coin: Coin, aim: Int, sight: Sight) -> Forecas
   var fallen = List<Piece>()
   while not trial.is_still() and (sight == :peek or trial.wall() <= reach - last_nudge) {
     invariant identical(fallen + trial.will_fall(), dropped.will_fall())
+    invariant every piece in fallen { piece.is_past_edge() }
 
     fallen.append(trial.tick())
   }

@@ -19,19 +19,22 @@ pub fn caption(seen: Forecast, wanted: Int, sight: Sight) -> Text {
     result.ends_with(", {money(seen.on_brink())} on the brink")
   }
 
-  if seen.cents == 0 {
-    return if sight == :peek { "Nothing will fall" } else { "Nothing is sure to fall" }
+  amount = if seen.cents == 0 {
+    if sight == :peek { "Nothing will fall" } else { "Nothing is sure to fall" }
+  } else {
+    "{if sight == :peek { "Exactly" } else { "At least" }} {money(seen.cents)} will fall"
   }
 
-  amount = "{if sight == :peek { "Exactly" } else { "At least" }} {money(seen.cents)} will fall"
-  if seen.cents > wanted { "{amount}: too much" } else { amount }
+  if seen.cents > wanted { return "{amount}: too much" }
+  if seen.on_brink() > 0 { "{amount}, {money(seen.on_brink())} on the brink" } else { amount }
 }
 
 fn tone(seen: Forecast, wanted: Int) -> Literal {
   // Green says that the change is right, and that no dotted coin could spoil it.
   claim (result == green) == (seen.cents == wanted and not seen.shoves.any(it => it.teeters()))
 
-  if seen.cents > wanted { "#ff7a66" } else if seen.cents == wanted { green } else { "#fff6df" }
+  if seen.cents > wanted { return "#ff7a66" }
+  if seen.cents == wanted and seen.on_brink() == 0 { green } else { "#fff6df" }
 }
 
 pub fn draw_landing(pen: CanvasRenderingContext2D, coin: Coin, at: Spot) {
@@ -50,7 +53,7 @@ pub fn draw(pen: CanvasRenderingContext2D, seen: Forecast, wanted: Int, sight: S
 
   for shove in seen.shoves { draw_arrow(pen, shove) }
 
-  box(pen, 125.0, 493.0, 350.0, 25.0, 12.5)
+  box(pen, 70.0, 493.0, 460.0, 25.0, 12.5)
   fill(pen, "#000000b0")
   letter(pen, caption(seen, wanted, sight), picture_width / 2.0, 505.0, 17.0, color)
 }
