@@ -109,3 +109,25 @@ test "the guide owns up to the coins on the brink, and isn't green while there a
   aim(tab, :half, 20)
   expect text_of(tab, "#forecast") == "Exactly 35¢ will fall: too much"
 }
+
+// The colors at these points while the guide is showing, and then without it. The pile doesn't move
+// until the dropped coin has landed.
+fn with_and_without_guide(tab: BrowserTab, points: [(F64, F64)]) -> List<(TestColor, TestColor)> {
+  wait(500ms)
+  guided = points.map(((x, y)) => tab.color_at(canvas, x, y))
+  tab.set_frame_rate(20)
+  wait(300ms)
+  tab.press("down")
+  wait(120ms)
+  List.filled_by(points.size, i => (guided[i], tab.color_at(canvas, points[i].0, points[i].1)))
+}
+
+test "a penny's arrow shows below its number, and not across it" {
+  tab = open_game()
+  aim(tab, :nickel, 220)
+
+  // This runs down from the middle of the penny that's second from the left on the edge.
+  column = with_and_without_guide(tab, List.filled_by(22, i => (213.0, 440.0 + F64(i))))
+  expect column[..9].all(((guided, bare)) => guided == bare)
+  expect column[9..].any(((guided, bare)) => guided.b > 240 and bare.b < 160)
+}
