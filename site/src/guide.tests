@@ -1,5 +1,7 @@
 import test_tabs { BrowserTab, TestColor, wait }
 import ./helpers { aim, canvas, drop_at, open_game, order, text_of }
+import ./shelf { Piece }
+import ./shift { Shift }
 
 with test_tabs
 
@@ -130,4 +132,26 @@ test "a penny's arrow shows below its number, and not across it" {
   column = with_and_without_guide(tab, List.filled_by(22, i => (213.0, 440.0 + F64(i))))
   expect column[..9].all(((guided, bare)) => guided == bare)
   expect column[9..].any(((guided, bare)) => guided.b > 240 and bare.b < 160)
+}
+
+// Nine points of the picture that span a coin's number, however the coin is turned.
+fn across_number(piece: Piece) -> List<(F64, F64)> {
+  at = project(piece.disk.x, piece.disk.y)
+  (sin, cos) = (piece.disk.turn.sin(), piece.disk.turn.cos())
+  rise = 0.3 * piece.coin.radius
+  run = if piece.coin.cents < 10 { 5.0 } else { 0.55 * piece.coin.radius }
+  List.filled_by(9, i => {
+    (x, y) = (F64(i % 3 - 1) * run, F64(i / 3 - 1) * rise)
+    (at.x + (x * cos - y * sin) * at.scale, at.y + (x * sin + y * cos) * at.scale * at.squash)
+  })
+}
+
+test "nothing that the guide or a peek draws covers any coin's number" {
+  set_time_limit(2m)
+  (number, kind, at) = each((1, Coin.half, 20), (2, Coin.half, 300), (3, Coin.penny, 180))
+  tab = open_game("/?shift={number}")
+  if number == 2 { tab.press("p") }
+  aim(tab, kind, at)
+  colors = with_and_without_guide(tab, Shift(number).game.shelf.pieces.flat_map(across_number))
+  expect colors.count(((guided, bare)) => guided != bare) == 0
 }
