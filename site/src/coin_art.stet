@@ -41,8 +41,33 @@ pub fn draw_coin(pen: CanvasRenderingContext2D, coin: Coin, at: Spot, turn: F64 
     outline(pen, "{metal.side}aa", 1.7)
   }
 
-  size = (coin.radius * 0.6 + 7.0).round()
+  size = number_size(coin)
   letter(pen, "{coin.cents}", 0.0, 1.0, size, "#ffffff90")
   letter(pen, "{coin.cents}", 0.0, 0.0, size, metal.ink)
   pen.restore()
+}
+
+fn number_size(coin: Coin) -> F64 { (coin.radius * 0.6 + 7.0).round() }
+
+// Half the width and half the height of the patch that a coin's number needs, with a margin.
+fn number_patch(coin: Coin) -> (F64, F64) {
+  digits = if coin.cents < 10 { 1.0 } else { 2.0 }
+  (0.35 * digits * number_size(coin) + 2.0, 0.38 * number_size(coin) + 2.0)
+}
+
+// Adds that patch to the current path.
+pub fn trace_number(pen: CanvasRenderingContext2D, coin: Coin, at: Spot, turn: F64) {
+  (across, down) = number_patch(coin)
+  pen.save()
+  pen.translate(at.x, at.y)
+  pen.scale(at.scale, at.scale * at.squash)
+  pen.rotate(turn)
+  pen.round_rect(-across, -down, 2.0 * across, 2.0 * down, 4.0)
+  pen.restore()
+}
+
+// How far the patch reaches from the coin's center, at this angle to the number.
+pub fn number_reach(coin: Coin, angle: F64) -> F64 {
+  (across, down) = number_patch(coin)
+  1.0 / max(angle.cos().abs() / across, angle.sin().abs() / down)
 }
