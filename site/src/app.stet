@@ -11,10 +11,14 @@ import ./machine { Machine }
 import ./play
 import ./saved
 import ./shift
+import ./sound
 import ./summary { Summary }
 
 // Every control makes its move through `make_move`, which then saves it.
 claim never uses shift.Shift.play except [play.make_move, shift.replay]
+
+// Nothing else is stored but the latest shift, the best results and the sound's switch.
+claim never uses Storage.set except [saved.write, saved.make_latest, saved.keep_best, sound.toggle]
 
 // Only a move writes over a saved game, and only starting over throws one away.
 claim never uses saved.write except [saved.keep, saved.discard]

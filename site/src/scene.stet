@@ -17,7 +17,10 @@ pub fn draw(pen: CanvasRenderingContext2D, glow: F64) {
   cabinet.draw_wall(pen, play.current.game.shelf.wall())
   draw_chute(pen)
   draw_pile(pen, play.current.game.shelf)
-  if play.outlook is some(seen) { guide.draw(pen, play.current.game.shelf.pieces, seen, play.wanted, play.sight) }
+  if play.outlook is some(seen) {
+    guide.draw(pen, play.current.game.shelf.pieces, seen, play.wanted, play.sight)
+  }
+
   for fallen in play.change_tray.fallen {
     draw_coin(pen, fallen.coin, fallen.at, turn: fallen.turn)
   }
