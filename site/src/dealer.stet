@@ -38,7 +38,7 @@ fn lay_row(edit loaded: Shelf, edit rng: random.Rng) {
 pub type Drops = List<(Coin, Int)>
 
 // The dealer makes up an order by rehearsing a few drops on a copy of the shelf, and asking for
-// what fell. So `drops` is one way to pay it exactly.
+// what fell. So `drops` is one way to pay it exactly, and their number is its par.
 pub data Order { owed: Owed, drops: Drops }
 
 // Later customers' orders take more drops.
@@ -77,7 +77,18 @@ pub fn order(current: Shelf, stock: [Coin], shift_number: Int, customer: Int) ->
   }
 
   // Now and then every random plan misses, even on a full shelf.
-  pick_order(current, plans) else pick_order(current, single_drops(stock)) else last_resort
+  made = pick_order(current, plans) else pick_order(current, single_drops(stock)) else last_resort
+  without_idle_drops(current, made)
+}
+
+// A plan's last drops may push nothing off, and the order is settled before they could be made.
+fn without_idle_drops(current: Shelf, take made: Order) -> Order {
+  while made.drops.size > 1 {
+    if value(rehearse(current, made.drops[..made.drops.size - 1])) != made.owed { break }
+    _ = made.drops.pop()
+  }
+
+  made
 }
 
 // Each kind of coin that's left, at each notch.

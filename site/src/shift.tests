@@ -76,7 +76,7 @@ test "the dealer's own drops pay all eight customers exactly" {
   var played = Shift(each(1..=20))
   while played.game.phase == :aiming {
     for (coin, aim) in copy played.order.drops {
-      _ = played.play(:drop_coin(coin, aim))
+      expect played.play(:drop_coin(coin, aim))
       while played.game.phase == :pushing { _ = played.tick() }
     }
 
@@ -116,10 +116,23 @@ fn pays_in_par(take played: Shift) -> Bool {
   for (coin, aim) in copy played.order.drops {
     expect played.play(:drop_coin(coin, aim))
     while played.game.phase == :pushing { _ = played.tick() }
-    if played.game.receipt() is some(receipt) { return receipt.paid == receipt.owed }
   }
 
-  false
+  played.game.receipt()?.is_exact() == true
+}
+
+test "par leaves out the drops that would come after the order is paid" {
+  var played = Shift(1), pars = List<Int>()
+  while played.game.phase == :aiming {
+    pars.push(played.order.drops.size)
+    for (coin, aim) in copy played.order.drops {
+      expect played.play(:drop_coin(coin, aim))
+      played.skip_ahead()
+    }
+  }
+
+  expect pars == [1, 1, 1, 1, 2, 3, 2, 3]
+  expect played.game.receipts[..2].map(receipt => receipt.owed) == [25, 61]
 }
 
 test "a replay gives the same shift, though moves were tried while the wall was out" (
