@@ -35,7 +35,7 @@ pub view Controls() {
     <button
       class="peek"
       aria-label="Peek, {play.current.peeks_left()} left"
-      disabled={not play.current.can_peek()}
+      disabled={not play.current.allows(:peek)}
       on.click={play.peek()}
     >
       "Peek ×{play.current.peeks_left()}"

@@ -20,6 +20,8 @@ pub type Game {
   pub readonly phase: Phase = :aiming,
   // The phase can't say this once the coins have run out, since the last may have paid an order.
   pub readonly is_served: Bool = false,
+  // How many coins have been dropped for the customer at the counter.
+  pub readonly drops_made: Int = 0,
   opening_total: Int,
 }
   // The total across the shelf, the trays and the reserve never changes.
@@ -33,6 +35,8 @@ pub type Game {
   // A customer counts as served from when their order is settled until the next one is called.
   claim if @is_served { @phase != :pushing and @receipts.last()?.owed == @owed }
   claim if @phase is not :over(:out_of_coins) { @is_served == (@phase is :settled | :over(_)) }
+  // Nothing moves or falls for a customer until a coin has been dropped for them.
+  claim @drops_made > 0 or (@drops_made == 0 and @phase == :aiming and @books.change.is_empty())
   // The player is never left to aim with no coin to drop.
   claim if @phase is :aiming | :settled { not @books.stock.is_empty() }
   claim @receipts.size < customer_count or (@receipts.size == customer_count and @phase is :over(_))
@@ -70,7 +74,7 @@ pub fn Game.new(take shelf: Shelf, take stock: List<Coin>, reserve: Size, owed: 
   require shelf.is_still() and not stock.is_empty()
   claim identical(result.shelf, shelf) and result.owed == owed and result.phase == :aiming
   claim result.books.stock == stock and result.books.reserve == reserve
-  claim result.books.change.is_empty() and result.receipts.is_empty()
+  claim result.books.change.is_empty() and result.receipts.is_empty() and result.drops_made == 0
 
   opening_total = shelf.cents() + worth(stock) + reserve
   Game { shelf, books: Books(stock, reserve), owed, opening_total }
@@ -82,6 +86,7 @@ pub fn Game.drop_coin(edit self, coin: Coin, aim: Int) -> Bool {
   claim if not result { identical(self, old self) }
   claim @receipts == old @receipts and @books.reserve == old @books.reserve
   claim @owed == old @owed and @books.change == old @books.change
+  claim if result { @drops_made == old @drops_made + 1 }
 
   // That very coin leaves the stock and lands below the chute, and no other coin is touched.
   claim if result {
@@ -99,6 +104,7 @@ pub fn Game.drop_coin(edit self, coin: Coin, aim: Int) -> Bool {
   if @phase != :aiming or not @books.withdraw(coin) { return false }
   @shelf.place(coin, landing(coin, aim))
   @phase = :pushing
+  @drops_made += 1
   true
 }
 
@@ -106,7 +112,7 @@ pub fn Game.drop_coin(edit self, coin: Coin, aim: Int) -> Bool {
 pub fn Game.tick(edit self) -> List<Piece> {
   claim every piece in result { piece.disk.y > shelf.edge }
   claim identical((@shelf, result), (old @shelf).after_tick())
-  claim @owed == old @owed and @books.stock == old @books.stock
+  claim @owed == old @owed and @books.stock == old @books.stock and @drops_made == old @drops_made
 
   // Whatever falls is added to this customer's change, and only a still shelf settles an order.
   spec change = worth(old @books.change) + value(result)
@@ -152,7 +158,7 @@ fn phase_at_rest(receipt: Receipt?, served: Int, coins_left: Int) -> Phase {
 // Brings up the next customer. It does nothing unless the last one's order has been settled.
 pub fn Game.call_next(edit self, owed: Owed) {
   claim if old @phase == :settled {
-    identical(self, Game { ..old self, owed, phase: :aiming, is_served: false })
+    identical(self, Game { ..old self, owed, phase: :aiming, is_served: false, drops_made: 0 })
   } else {
     identical(self, old self)
   }
@@ -160,6 +166,7 @@ pub fn Game.call_next(edit self, owed: Owed) {
   if @phase != :settled { return }
   @owed = owed
   @is_served = false
+  @drops_made = 0
   @phase = :aiming
 }
 

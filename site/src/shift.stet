@@ -7,25 +7,35 @@ import ./shelf { Aim, Piece }
 
 pub const opening_reserve = 35
 pub const peeks_per_shift = 3
+pub const chances_per_shift = 3
 
 pub type ShiftNumber = Int where 1 <= it <= 9999
 
-pub type Move = drop_coin(coin: Coin, aim: Aim) | peek
+pub type Move = drop_coin(coin: Coin, aim: Aim) | peek | second_chance
 pub Move is Json
+
+// How things stood when a customer stepped up.
+data Checkpoint { game: Game, order: dealer.Order }
 
 pub type Shift {
   pub readonly number: ShiftNumber,
   pub readonly game: Game,
   pub readonly order: dealer.Order,
   pub readonly moves: List<Move> = [],
+  // This is for the customer of the latest drop. A second chance uses it up.
+  checkpoint: Checkpoint? = none,
 }
   // The par that's shown belongs to the order that's being paid.
   claim @game.owed == @order.owed
   // The reserve starts at 35¢, and nothing but tips and charges changes it.
   claim @game.books.reserve == 35 + @game.receipts.sum(receipt => receipt.tip - receipt.charge)
   // Every coin that has left the stock is in the list of moves, which is what gets saved.
-  claim @game.books.stock.size == 24 - @moves.count(move => move != :peek)
+  claim @game.books.stock.size >= 24 - @moves.count(move => move is :drop_coin(_, _))
+  claim if not @moves.has(:second_chance) {
+    @game.books.stock.size == 24 - @moves.count(move => move is :drop_coin(_, _))
+  }
   claim @moves.count(move => move == :peek) <= 3
+  claim @moves.count(move => move == :second_chance) <= 3
   claim every method {
     @number == old @number and @game.total() == old @game.total()
   }
@@ -51,7 +61,8 @@ pub fn Shift.new(number: ShiftNumber) -> Shift {
 // Returns false, and changes nothing, if the move isn't allowed now.
 pub fn Shift.play(edit self, move: Move) -> Bool {
   claim result or identical(self, old self)
-  claim if result { @moves == old @moves + [move] and @order == old @order }
+  claim if result { @moves == old @moves + [move] }
+  claim move == :second_chance or @order == old @order
 
   // A drop is the game's own, of that coin at that aim.
   claim if move is :drop_coin(coin, aim) {
@@ -69,13 +80,32 @@ pub fn Shift.play(edit self, move: Move) -> Bool {
     result == (old @game.phase == :aiming and has_peek) and identical(@game, old @game)
   }
 
-  is_allowed = match move {
-    :drop_coin(coin, aim) => @game.drop_coin(coin, aim)
-    :peek => @can_peek()
+  if not @allows(move) { return false }
+  match move {
+    :drop_coin(coin, aim) => @drop_coin(coin, aim)
+    :peek => {}
+    :second_chance => {
+      start = @checkpoint.take() else panic("a second chance needs a drop to take back")
+      @game = start.game
+      @order = start.order
+    }
   }
 
-  if is_allowed { @moves.push(move) }
-  is_allowed
+  @moves.push(move)
+  true
+}
+
+pub fn Shift.allows(self, move: Move) -> Bool {
+  match move {
+    :drop_coin(coin, _) => @game.phase == :aiming and @game.books.stock.has(coin)
+    :peek => @game.phase == :aiming and @peeks_left() > 0 and not @is_peeking()
+    :second_chance => @chances_left() > 0 and @game.shelf.is_still() and @checkpoint is not none
+  }
+}
+
+fn Shift.drop_coin(edit self, coin: Coin, aim: Int) {
+  if @game.drops_made == 0 { @checkpoint = Checkpoint { game: @game, order: @order } }
+  if not @game.drop_coin(coin, aim) { panic("a drop is only made if it's allowed") }
 }
 
 pub fn Shift.tick(edit self) -> List<Piece> {
@@ -123,9 +153,9 @@ pub fn replay(number: ShiftNumber, moves: [Move]) -> Shift {
 
 pub fn Shift.peeks_left(self) -> Int { peeks_per_shift - @moves.count(move => move == :peek) }
 
-// A peek lasts until the next coin is dropped.
+// A peek lasts until the next move.
 pub fn Shift.is_peeking(self) -> Bool { @moves.last() == :peek }
 
-pub fn Shift.can_peek(self) -> Bool {
-  @game.phase == :aiming and @peeks_left() > 0 and not @is_peeking()
-}
+pub fn Shift.chances_used(self) -> Size { @moves.count(move => move == :second_chance) }
+
+pub fn Shift.chances_left(self) -> Int { chances_per_shift - @chances_used() }

@@ -1,5 +1,6 @@
 import random
-import ./helpers { random_drop }
+import ./game { Ending }
+import ./helpers { random_drop, whole_shift }
 import ./shelf { brake_tick }
 
 // Counts the money afresh, with none of the game's own sums or tables.
@@ -162,4 +163,52 @@ test "a replay leaves out the moves that the rules refuse" {
   half = Move.drop_coin(:half, 420)
   replayed = replay(1, [:peek, :peek, half, half, half, :peek])
   expect replayed.moves == [:peek, half, half, :peek]
+}
+
+fn finish_push(edit played: Shift) {
+  while played.game.phase == :pushing { _ = played.tick() }
+}
+
+test "a second chance goes back to the customer of the latest drop, who may have left" {
+  var played = replay(1, [:drop_coin(:nickel, 220)])
+  expect played.play(:drop_coin(:nickel, 20)) and not played.play(:second_chance)
+  finish_push(edit played)
+  expect played.game.phase == :settled
+  if each(false, true) { played.call_next() }
+
+  expect played.play(:second_chance)
+  expect played.game == Shift(1).game and played.order == Shift(1).order
+}
+
+test "a second chance reopens a game after each kind of ending" {
+  set_time_limit(120s)
+  aims: List<Aim> = [140, 400, 380, 200, 20, 220, 140, 280, 200, 380, 380, 220]
+    + [100, 300, 20, 240, 60, 300, 420, 20, 60, 400, 420, 100]
+  coins = Shift(1).game.books.stock
+  (ending, moves) = each(
+    (Ending.all_served, whole_shift(1, 8)),
+    (Ending.reserve_broken, whole_shift(1, 2)),
+    (Ending.out_of_coins, List.filled_by(24, i => Move.drop_coin(coins[i], aims[i]))),
+  )
+
+  var played = replay(1, moves)
+  ended = copy played.game
+  expect ended.phase == :over(ending) and played.play(:second_chance)
+  expect played.game.phase == :aiming and played.game.receipts == ended.receipts[..ended.customer()]
+
+  for move in moves[moves.size - ended.drops_made..] { play_and_check(edit played, move) }
+  expect played.game == ended
+}
+
+test "there are three second chances, each needs a new drop, and none gives back a peek" {
+  var played = Shift(1)
+  for left in [2, 1, 0] {
+    expect not played.play(:second_chance)
+    play_and_check(edit played, :drop_coin(:nickel, 220))
+    expect played.play(:peek) and played.play(:second_chance) and not played.is_peeking()
+    expect (played.chances_left(), played.peeks_left()) == (left, left)
+  }
+
+  play_and_check(edit played, :drop_coin(:nickel, 220))
+  expect not played.play(:second_chance) and not played.play(:peek)
 }
