@@ -117,7 +117,7 @@ test "the summary and its buttons are in view, in any window that's wider than i
   expect_fit_in_wide_windows(tab, [".summary"])
 }
 
-test "after two halves down the middle, both of the summary's buttons are in a short window" {
+test "after two halves down the middle, all of the summary's buttons are in a short window" {
   (width, height) = each((667, 375), (844, 390), (900, 650))
   tab = open_game()
   tab.resize(width, height)
@@ -126,6 +126,6 @@ test "after two halves down the middle, both of the summary's buttons are in a s
     wait(3s)
   }
 
-  expect text_of(tab, ".summary button") == "Try it again, On to shift 2"
+  expect text_of(tab, ".summary button") == "Second chance, Try it again, On to shift 2"
   expect_in_view(tab, width, height, ["header button", ".summary button", ".controls button"])
 }

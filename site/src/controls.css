@@ -1,15 +1,17 @@
 .controls {
+  container-type: inline-size;
   display: flex;
   align-items: center;
   gap: 8px;
   padding: 0 14px 12px;
 }
 
-.controls > button { flex: 1 1 auto; height: 48px }
-.peek { border: 1px solid #a5762a; background: #0004; color: var(--cream) }
-.drop { padding-inline: 16px; font: bold 1.15rem var(--font-heading) }
+.moves { display: flex; flex: 4 1 auto; gap: 5px; height: 48px }
+.moves button { flex: 1 1 auto; height: 100%; min-height: 0; padding: 0 2px }
+.moves button:not(.drop) { border: 1px solid #a5762a; background: #0004; color: var(--cream) }
+.moves .drop { flex-grow: 3; padding-inline: 6px; font: bold 1.15rem var(--font-heading) }
 
-.stock { display: flex; flex: 6 1 220px; gap: 2px }
+.stock { display: flex; flex: 4 1 220px; gap: 2px }
 
 .stock button {
   display: grid;
@@ -42,9 +44,15 @@
 .quarter { background: linear-gradient(#deab33, #ffec9e) }
 .half { background: linear-gradient(#bd84c9, #f6d6f5) }
 
+/* Where there's no room for a row of buttons beside the coins, two rows take up the same height. */
+@container (max-width: 519px) {
+  .moves { display: grid; grid-template-columns: 1fr 1fr; gap: 3px 5px; height: 71px }
+}
+
 @media (max-width: 480px) {
   .controls { flex-wrap: wrap }
   .stock { flex-basis: 100% }
+  .moves { display: flex; height: 48px }
 }
 
 @media (orientation: landscape) and (min-width: 560px) and ((max-width: 940px) or (max-height: 619px)) {
@@ -58,4 +66,5 @@
   }
 
   .stock { flex-basis: 100% }
+  .moves { display: flex; height: 48px }
 }

@@ -3,13 +3,14 @@ import widgets/shortcuts { Command }
 import ./coins { Coin }
 import ./play
 
-pub type Control = nudge(Int) | choose(Coin) | drop_coin | peek
+pub type Control = nudge(Int) | choose(Coin) | drop_coin | peek | second_chance
 
 pub const commands: List<Command<Control>> = [
   Command { id: :nudge(-1), label: "Move the chute left", keys: "left" },
   Command { id: :nudge(1), label: "Move the chute right", keys: "right" },
   Command { id: :drop_coin, label: "Drop", keys: "down" },
   Command { id: :peek, label: "Peek", keys: "p" },
+  Command { id: :second_chance, label: "Again", keys: "a" },
   Command { id: :choose(:penny), label: "Penny", keys: "1" },
   Command { id: :choose(:nickel), label: "Nickel", keys: "2" },
   Command { id: :choose(:dime), label: "Dime", keys: "3" },
@@ -22,8 +23,9 @@ pub fn run(control: Control, is_repeat: Bool) {
     :nudge(notches) => play.nudge_chute(notches)
     :choose(coin) => play.choose(coin)
     :peek => play.peek()
-    // A key that's held down mustn't empty the stock.
+    // A key that's held down mustn't empty the stock, or spend help that can't be had back.
     :drop_coin => if not is_repeat { play.drop_coin() }
+    :second_chance => if not is_repeat { play.take_second_chance() }
   }
 }
 
@@ -32,17 +34,26 @@ pub view Controls() {
     <div class="stock" role="group" aria-label="Coin to drop">
       for coin in Coin.all { <CoinButton coin={coin}/> }
     </div>
-    <button
-      class="peek"
-      aria-label="Peek, {play.current.peeks_left()} left"
-      disabled={not play.current.allows(:peek)}
-      on.click={play.peek()}
-    >
-      "Peek ×{play.current.peeks_left()}"
-    </button>
-    <button class="primary drop" disabled={not play.is_aiming} on.click={play.drop_coin()}>
-      "Drop"
-    </button>
+    <div class="moves">
+      <button
+        class="again"
+        disabled={not play.current.allows(:second_chance)}
+        on.click={play.take_second_chance()}
+      >
+        "Again ×{play.current.chances_left()}"
+      </button>
+      <button
+        class="peek"
+        aria-label="Peek, {play.current.peeks_left()} left"
+        disabled={not play.current.allows(:peek)}
+        on.click={play.peek()}
+      >
+        "Peek ×{play.current.peeks_left()}"
+      </button>
+      <button class="primary drop" disabled={not play.is_aiming} on.click={play.drop_coin()}>
+        "Drop"
+      </button>
+    </div>
   </div>
 }
 

@@ -43,6 +43,15 @@ pub fn order(tab: BrowserTab) -> Text { tab.texts(css("#order div")).join(", ") 
 
 pub fn text_of(tab: BrowserTab, selector: Str) -> Text { tab.texts(css(selector)).join(", ") }
 
+// Waits for the verdict too, and for the next customer.
+pub fn serve(tab: BrowserTab, coin: Coin, at: Int) {
+  drop_at(tab, coin, at)
+  wait(2500ms)
+}
+
+// The shelf, the coins to drop, the change, the customers', the house's, the reserve and the total.
+pub fn audit(tab: BrowserTab) -> Text { text_of(tab, "#audit dd") }
+
 // Any coin that's in stock, and any aim. A player like this lasts about 14 drops.
 pub fn random_drop(played: Shift, edit rng: random.Rng) -> (Coin, Aim) {
   coins = played.game.books.stock

@@ -79,6 +79,7 @@ fn make_move(move: Move) {
   @is_browsing = false
   saved.keep(@current)
   saved.make_latest(@current.number)
+  if move == :second_chance { @change_tray = Tray {} }
   if move is :drop_coin(dropped, _) {
     sound.wake()
     sound.clink(dropped, delay: F64(landed_tick) * tick_ms / 1000.0)
@@ -88,6 +89,8 @@ fn make_move(move: Move) {
 pub fn drop_coin() { make_move(:drop_coin(@coin, @aim)) }
 
 pub fn peek() { make_move(:peek) }
+
+pub fn take_second_chance() { make_move(:second_chance) }
 
 fn tick() {
   if @phase == :pushing {

@@ -15,9 +15,10 @@ table headline(ending: Ending, is_perfect: Bool) -> Str {
 pub view Summary(ending: Ending) {
   live number = play.current.number
   live exact = play.current.game.exact_count()
+  live chances = play.current.chances_used()
 
   <section class="summary" aria-label="End of the shift">
-    <h2>{headline(ending, @exact == customer_count)}</h2>
+    <h2>{headline(ending, @exact == customer_count and @chances == 0)}</h2>
     <div class="stars" aria-hidden="true">
       for place in 0..customer_count {
         <span class.won={play.current.game.receipts.get(place)?.is_exact() == true}>"★"</span>
@@ -26,10 +27,14 @@ pub view Summary(ending: Ending) {
     <p>
       "{@exact} of {customer_count} paid exactly, with {money(play.current.game.books.reserve)} in reserve."
     </p>
+    if @chances > 0 { <p>"{@chances.with_noun("second chance", "second chances")} used."</p> }
     if saved.best(@number) is some(best) and best > @exact {
       <p>"Your best on this shift is {best}."</p>
     }
     <div class="row">
+      if play.current.allows(:second_chance) {
+        <button on.click={play.take_second_chance()}>"Second chance"</button>
+      }
       // If this took the focus from an arrow, the next Enter would throw the game away.
       <button autofocus={not play.is_browsing} on.click={play.start_over()}>"Try it again"</button>
       if ShiftNumber.of(@number + 1) is some(next) {
