@@ -5,10 +5,11 @@ import ./coins { Coin, worth }
 pub const usual_tip = 5
 
 // How one order went. `charge` came out of the reserve, and `tip` went into it.
-pub data Receipt { owed: Int, paid: Int, charge: Int, tip: Int }
+pub data Receipt { owed: Int, paid: Int, charge: Int, tip: Int, is_helped: Bool = false }
 
 pub fn Receipt.excess(self) -> Int { @paid - @owed }
 pub fn Receipt.is_exact(self) -> Bool { @paid == @owed }
+pub fn Receipt.has_star(self) -> Bool { @is_exact() and not @is_helped }
 pub fn Receipt.is_covered(self) -> Bool { @charge == @excess() }
 
 // `stock` has the coins left to drop, and `change` those that have fallen for this customer.
@@ -44,16 +45,16 @@ pub fn Books.withdraw(edit self, coin: Coin) -> Bool {
 pub fn Books.add_change(edit self, fallen: [Coin]) { @change.extend(fallen) }
 
 // Gives the customer all that has fallen, and pays the house back for any excess.
-pub fn Books.settle(edit self, owed: Int) -> Receipt {
+pub fn Books.settle(edit self, owed: Int, is_helped: Bool = false) -> Receipt {
   proved require 0 < owed <= worth(@change)
   claim @cents() == old @cents()
-  claim result.owed == owed and result.paid == worth(old @change)
+  claim result.owed == owed and result.paid == worth(old @change) and result.is_helped == is_helped
   claim @change.is_empty() and @stock == old @stock
 
   // The excess comes out of the reserve, as far as that goes.
   claim result.charge == min(result.paid - owed, old @reserve)
   claim @reserve == old @reserve - result.charge + result.tip
-  claim result.tip == if result.paid == owed { min(5, owed) } else { 0 }
+  claim result.tip == if result.paid == owed and not is_helped { min(5, owed) } else { 0 }
 
   // The house gets just what the reserve lost, and the customer all that fell but the tip.
   claim @house == old @house + result.charge
@@ -63,15 +64,20 @@ pub fn Books.settle(edit self, owed: Int) -> Receipt {
   claim @paid_out - old @paid_out >= owed - 5
   claim 0 <= @house - old @house <= worth(old @change) - owed
 
-  // Exact change never costs the player anything, and an avalanche never pays.
-  claim if result.paid == owed { @reserve > old @reserve } else { result.tip == 0 }
+  // Exact change never costs the player anything, and neither an avalanche nor help ever pays.
+  claim if result.paid == owed { @reserve >= old @reserve }
+  claim if result.paid == owed and not is_helped {
+    @reserve > old @reserve
+  } else {
+    result.tip == 0
+  }
 
   paid = worth(@change)
   charge = min(paid - owed, @reserve)
-  tip = if paid == owed { min(usual_tip, paid) } else { 0 }
+  tip = if paid == owed and not is_helped { min(usual_tip, paid) } else { 0 }
   @change.clear()
   @paid_out += paid - tip
   @house += charge
   @reserve += tip - charge
-  Receipt { owed, paid, charge, tip }
+  Receipt { owed, paid, charge, tip, is_helped }
 }

@@ -17,6 +17,13 @@ test "exact change earns a tip" {
   expect (books.reserve, books.house, books.paid_out) == (25, 0, 21)
 }
 
+test "a customer who was helped keeps all that fell, and an excess is charged as usual" {
+  owed = each(26, 20)
+  var books = books_with([:quarter, :penny])
+  expect not books.settle(owed, is_helped: true).has_star()
+  expect (books.reserve, books.house, books.paid_out) == (owed - 6, 26 - owed, 26)
+}
+
 test "a tip is no more than the customer was given" {
   var books = books_with([:penny, :penny])
   expect books.settle(2).tip == 2

@@ -22,6 +22,8 @@ pub type Game {
   pub readonly is_served: Bool = false,
   // How many coins have been dropped for the customer at the counter.
   pub readonly drops_made: Int = 0,
+  // Whether the attendant has been asked to pay that customer.
+  pub readonly is_helped: Bool = false,
   opening_total: Int,
 }
   // The total across the shelf, the trays and the reserve never changes.
@@ -45,6 +47,9 @@ pub type Game {
   claim @books.house == @receipts.sum(receipt => receipt.charge)
   // No customer is sent away with less than they were owed having fallen.
   claim every receipt in @receipts { receipt.paid >= receipt.owed }
+  // A customer who was helped has that on their receipt, and never tips.
+  claim if @is_served { @receipts.last()?.is_helped == @is_helped }
+  claim every receipt in @receipts { not receipt.is_helped or receipt.tip == 0 }
   // The game ends for these three reasons and no other, and the first that applies is the ending.
   claim (@phase == :over(:reserve_broken)) == has_shortfall(@receipts)
   claim (@phase == :over(:all_served)) == (@receipts.size == 8 and not has_shortfall(@receipts))
@@ -75,6 +80,7 @@ pub fn Game.new(take shelf: Shelf, take stock: List<Coin>, reserve: Size, owed: 
   claim identical(result.shelf, shelf) and result.owed == owed and result.phase == :aiming
   claim result.books.stock == stock and result.books.reserve == reserve
   claim result.books.change.is_empty() and result.receipts.is_empty() and result.drops_made == 0
+  claim not result.is_helped
 
   opening_total = shelf.cents() + worth(stock) + reserve
   Game { shelf, books: Books(stock, reserve), owed, opening_total }
@@ -85,7 +91,7 @@ pub fn Game.drop_coin(edit self, coin: Coin, aim: Int) -> Bool {
   claim result == (old @phase == :aiming and old @books.stock.has(coin))
   claim if not result { identical(self, old self) }
   claim @receipts == old @receipts and @books.reserve == old @books.reserve
-  claim @owed == old @owed and @books.change == old @books.change
+  claim @owed == old @owed and @books.change == old @books.change and @is_helped == old @is_helped
   claim if result { @drops_made == old @drops_made + 1 }
 
   // That very coin leaves the stock and lands below the chute, and no other coin is touched.
@@ -113,6 +119,7 @@ pub fn Game.tick(edit self) -> List<Piece> {
   claim every piece in result { piece.disk.y > shelf.edge }
   claim identical((@shelf, result), (old @shelf).after_tick())
   claim @owed == old @owed and @books.stock == old @books.stock and @drops_made == old @drops_made
+  claim @is_helped == old @is_helped
 
   // Whatever falls is added to this customer's change, and only a still shelf settles an order.
   spec change = worth(old @books.change) + value(result)
@@ -122,7 +129,7 @@ pub fn Game.tick(edit self) -> List<Piece> {
       and receipt.owed == old @owed
       and receipt.paid == change
       and receipt.charge == min(change - @owed, old @books.reserve)
-      and receipt.tip == (if change == @owed { min(5, change) } else { 0 })
+      and receipt.tip == (if change == @owed and not @is_helped { min(5, change) } else { 0 })
       and @books.reserve == max(0, old @books.reserve - (change - @owed)) + receipt.tip
   } else {
     @receipts == old @receipts
@@ -141,7 +148,8 @@ pub fn Game.tick(edit self) -> List<Piece> {
   @books.add_change(fallen.map(piece => piece.coin))
   if not @shelf.is_still() { return fallen }
 
-  receipt = if worth(@books.change) >= @owed { some(@books.settle(@owed)) } else { none }
+  is_paid = worth(@books.change) >= @owed
+  receipt = if is_paid { some(@books.settle(@owed, is_helped: @is_helped)) } else { none }
   if receipt is some(settled) { @receipts.push(settled) }
   @is_served = receipt is not none
   @phase = phase_at_rest(receipt, @receipts.size, @books.stock.size)
@@ -158,7 +166,14 @@ fn phase_at_rest(receipt: Receipt?, served: Int, coins_left: Int) -> Phase {
 // Brings up the next customer. It does nothing unless the last one's order has been settled.
 pub fn Game.call_next(edit self, owed: Owed) {
   claim if old @phase == :settled {
-    identical(self, Game { ..old self, owed, phase: :aiming, is_served: false, drops_made: 0 })
+    identical(self, Game {
+      ..old self,
+      owed,
+      phase: :aiming,
+      is_served: false,
+      drops_made: 0,
+      is_helped: false,
+    })
   } else {
     identical(self, old self)
   }
@@ -167,7 +182,16 @@ pub fn Game.call_next(edit self, owed: Owed) {
   @owed = owed
   @is_served = false
   @drops_made = 0
+  @is_helped = false
   @phase = :aiming
+}
+
+// From now on, the customer at the counter earns no star and no tip.
+pub fn Game.mark_helped(edit self) {
+  proved require @drops_made == 0
+  claim identical(self, Game { ..old self, is_helped: true })
+
+  @is_helped = true
 }
 
 // A claim can't call a method that edits, so it uses these to speak of each step.
@@ -199,8 +223,14 @@ pub fn Game.customer(self) -> Int {
   if @receipt() is none { @receipts.size } else { @receipts.size - 1 }
 }
 
-pub fn Game.exact_count(self) -> Size {
-  claim result == @receipts.count(receipt => receipt.paid == receipt.owed)
+pub fn Game.stars(self) -> Size {
+  claim result == @receipts.count(receipt => receipt.paid == receipt.owed and not receipt.is_helped)
 
-  @receipts.count(receipt => receipt.is_exact())
+  @receipts.count(receipt => receipt.has_star())
+}
+
+// After a second chance, a customer who was helped may be left without a receipt.
+pub fn Game.helped_count(self) -> Int {
+  @receipts.count(receipt => receipt.is_helped)
+    + (if @is_helped and not @is_served { 1 } else { 0 })
 }

@@ -135,5 +135,5 @@ task record_result {
   run while @phase is :over(_)
   restart on @current.number, saved.best(@current.number)
 
-  saved.keep_best(@current.number, @current.game.exact_count())
+  saved.keep_best(@current.number, @current.game.stars())
 }

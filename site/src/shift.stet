@@ -11,10 +11,11 @@ pub const chances_per_shift = 3
 
 pub type ShiftNumber = Int where 1 <= it <= 9999
 
-pub type Move = drop_coin(coin: Coin, aim: Aim) | peek | second_chance
+pub type Move = drop_coin(coin: Coin, aim: Aim) | peek | second_chance | show_me
 pub Move is Json
 
-// How things stood when a customer stepped up.
+// How things stood when a customer stepped up. It's taken just before their first drop, so it keeps
+// the mark of any help that they've had.
 data Checkpoint { game: Game, order: dealer.Order }
 
 pub type Shift {
@@ -89,6 +90,7 @@ pub fn Shift.play(edit self, move: Move) -> Bool {
       @game = start.game
       @order = start.order
     }
+    :show_me => @game.mark_helped()
   }
 
   @moves.push(move)
@@ -96,11 +98,28 @@ pub fn Shift.play(edit self, move: Move) -> Bool {
 }
 
 pub fn Shift.allows(self, move: Move) -> Bool {
+  if @is_attended() { return false }
   match move {
     :drop_coin(coin, _) => @game.phase == :aiming and @game.books.stock.has(coin)
     :peek => @game.phase == :aiming and @peeks_left() > 0 and not @is_peeking()
     :second_chance => @chances_left() > 0 and @game.shelf.is_still() and @checkpoint is not none
+    :show_me => @game.drops_made == 0 and not @order.drops.is_empty()
   }
+}
+
+// The attendant is at work from "Show me" until the order is settled.
+pub fn Shift.is_attended(self) -> Bool {
+  @moves.last() == :show_me and @game.is_helped and not @game.is_served
+}
+
+// The drop that the attendant is about to make.
+pub fn Shift.waiting_drop(self) -> (Coin, Int)? {
+  if @is_attended() and @game.phase == :aiming { @order.drops[@game.drops_made] } else { none }
+}
+
+// The attendant's drops aren't moves, since "Show me" stands for them all.
+pub fn Shift.attend(edit self) {
+  if @waiting_drop() is some((coin, aim)) { @drop_coin(coin, aim) }
 }
 
 fn Shift.drop_coin(edit self, coin: Coin, aim: Int) {
@@ -136,7 +155,11 @@ pub fn Shift.skip_ahead(edit self) {
   claim @game.phase is :aiming | :over(_)
   claim @moves == old @moves
 
-  while @game.phase == :pushing { _ = @tick() }
+  while @game.phase == :pushing or @waiting_drop() is not none {
+    @attend()
+    _ = @tick()
+  }
+
   @call_next()
 }
 

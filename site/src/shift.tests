@@ -1,4 +1,5 @@
 import random
+import ./books { Receipt }
 import ./game { Ending }
 import ./helpers { random_drop, whole_shift }
 import ./shelf { brake_tick }
@@ -211,4 +212,60 @@ test "there are three second chances, each needs a new drop, and none gives back
 
   play_and_check(edit played, :drop_coin(:nickel, 220))
   expect not played.play(:second_chance) and not played.play(:peek)
+}
+
+// Watches the attendant, trying every move at every tick, and returns how many drops it took.
+fn watch_attendant(edit played: Shift) -> Int {
+  coins = played.game.books.stock.size
+  expect played.play(:show_me)
+  while played.game.receipt() is none {
+    for move in [
+      :drop_coin(played.game.books.stock.first() else :dime, 220),
+      Move.peek,
+      :second_chance,
+      :show_me,
+    ] {
+      expect not played.play(move)
+    }
+
+    played.attend()
+    expect played.game.phase == :pushing
+    _ = played.tick()
+  }
+
+  coins - played.game.books.stock.size
+}
+
+test "however the shift has gone so far, the attendant pays exactly, in par, for no reward" (
+  number: ShiftNumber,
+  seed: Int,
+) {
+  set_time_limit(120s)
+  var played = Shift(number), rng = random.new(seed)
+  while played.game.phase == :aiming {
+    if played.allows(:show_me) and rng.below(2) == 0 {
+      before = copy played.game
+      expect watch_attendant(edit played) == played.order.drops.size
+      expect played.game.books.paid_out == before.books.paid_out + before.owed
+      expect (played.game.stars(), played.game.books.reserve)
+        == (before.stars(), before.books.reserve)
+    } else {
+      (coin, aim) = random_drop(played, edit rng)
+      expect played.play(:drop_coin(coin, aim))
+    }
+
+    played.skip_ahead()
+  }
+}
+
+test "a customer stays helped through second chances, and counts once even if never served" {
+  var played = replay(1, [:show_me, :second_chance, :show_me, :second_chance])
+  expect played.game.helped_count() == 1 and played.game.receipts.is_empty()
+  play_and_check(edit played, :drop_coin(:nickel, 220))
+  expect not played.play(:show_me) and played.play(:second_chance)
+
+  play_and_check(edit played, :drop_coin(:nickel, 40))
+  expect played.game.receipts
+    == [Receipt { owed: 25, paid: 25, charge: 0, tip: 0, is_helped: true }]
+  expect played.game.helped_count() == 1 and not played.game.is_helped
 }

@@ -14,14 +14,14 @@ table headline(ending: Ending, is_perfect: Bool) -> Str {
 
 pub view Summary(ending: Ending) {
   live number = play.current.number
-  live exact = play.current.game.exact_count()
+  live exact = play.current.game.stars()
   live chances = play.current.chances_used()
 
   <section class="summary" aria-label="End of the shift">
     <h2>{headline(ending, @exact == customer_count and @chances == 0)}</h2>
     <div class="stars" aria-hidden="true">
       for place in 0..customer_count {
-        <span class.won={play.current.game.receipts.get(place)?.is_exact() == true}>"★"</span>
+        <span class.won={play.current.game.receipts.get(place)?.has_star() == true}>"★"</span>
       }
     </div>
     <p>
