@@ -9,8 +9,9 @@ li, dt { color: #c5b2a2 }
 dt, dd { margin: 0; font-size: inherit }
 
 .current { margin: 0 -8px; padding-inline: 8px; border-radius: 6px; background: #ffffff14; color: white }
-b { color: var(--coral) }
+b { color: var(--coral); text-align: end }
 .exact { color: var(--mint) }
+.helped { color: var(--cream) }
 dl > .total { margin-top: 5px; padding-top: 7px; border-top: 1px solid #ffffff2e; font-weight: bold }
 
 .reserve { display: grid; grid-template-columns: 1fr auto; align-items: baseline; color: var(--mint) }

@@ -32,7 +32,7 @@ view Queue() {
         <li class.current={place == play.current.game.customer()}>
           <span>{customers.in_queue(play.current.number, place).title}</span>
           if play.current.game.receipts.get(place) is some(receipt) {
-            <b class.exact={receipt.is_exact()}>{outcome(receipt)}</b>
+            <b class.exact={receipt.has_star()} class.helped={receipt.is_helped and receipt.is_exact()}>{outcome(receipt)}</b>
           }
         </li>
       }
@@ -41,11 +41,9 @@ view Queue() {
 }
 
 fn outcome(receipt: Receipt) -> Text {
-  if receipt.is_exact() {
-    "{money(receipt.owed)} exactly"
-  } else {
-    "{money(receipt.excess())} over"
-  }
+  if receipt.has_star() { return "{money(receipt.owed)} exactly" }
+  amount = if receipt.is_exact() { money(receipt.owed) } else { "{money(receipt.excess())} over" }
+  if receipt.is_helped { "{amount} with help" } else { amount }
 }
 
 // The total is added up afresh from the rows, so the player can watch it stay the same.

@@ -3,7 +3,7 @@ import widgets/shortcuts { Command }
 import ./coins { Coin }
 import ./play
 
-pub type Control = nudge(Int) | choose(Coin) | drop_coin | peek | second_chance
+pub type Control = nudge(Int) | choose(Coin) | drop_coin | peek | second_chance | show_me
 
 pub const commands: List<Command<Control>> = [
   Command { id: :nudge(-1), label: "Move the chute left", keys: "left" },
@@ -11,6 +11,7 @@ pub const commands: List<Command<Control>> = [
   Command { id: :drop_coin, label: "Drop", keys: "down" },
   Command { id: :peek, label: "Peek", keys: "p" },
   Command { id: :second_chance, label: "Again", keys: "a" },
+  Command { id: :show_me, label: "Show me", keys: "s" },
   Command { id: :choose(:penny), label: "Penny", keys: "1" },
   Command { id: :choose(:nickel), label: "Nickel", keys: "2" },
   Command { id: :choose(:dime), label: "Dime", keys: "3" },
@@ -26,6 +27,7 @@ pub fn run(control: Control, is_repeat: Bool) {
     // A key that's held down mustn't empty the stock, or spend help that can't be had back.
     :drop_coin => if not is_repeat { play.drop_coin() }
     :second_chance => if not is_repeat { play.take_second_chance() }
+    :show_me => if not is_repeat { play.call_attendant() }
   }
 }
 
@@ -41,6 +43,13 @@ pub view Controls() {
         on.click={play.take_second_chance()}
       >
         "Again ×{play.current.chances_left()}"
+      </button>
+      <button
+        class="show-me"
+        disabled={not play.current.allows(:show_me)}
+        on.click={play.call_attendant()}
+      >
+        "Show me"
       </button>
       <button
         class="peek"

@@ -38,6 +38,8 @@ pub view Counter() {
         {verdict(receipt)}
       } else if @fallen >= @owed {
         "Wait for the shelf to stop…"
+      } else if play.current.attendants_drop() is some((coin, _)) {
+        "Watch the attendant drop a {coin.label.lower_ascii()}."
       } else {
         "“{customers.remark(@customer)}”"
       }
@@ -51,10 +53,12 @@ fn mood_after(receipt: Receipt?) -> Mood {
 }
 
 fn verdict(receipt: Receipt) -> Text {
-  if receipt.is_exact() { return "Exact change! You get a {money(receipt.tip)} tip." }
+  if receipt.has_star() { return "Exact change! You get a {money(receipt.tip)} tip." }
+  if receipt.is_exact() { return "Exact change with help, so no star and no tip." }
+  help = if receipt.is_helped { " with help" } else { "" }
   if receipt.is_covered() {
-    return "Too much! {money(receipt.charge)} comes out of your reserve."
+    return "Too much{help}! {money(receipt.charge)} comes out of your reserve."
   }
 
-  "{money(receipt.excess())} too much, and your reserve had only {money(receipt.charge)}."
+  "{money(receipt.excess())} too much{help}, and your reserve had only {money(receipt.charge)}."
 }

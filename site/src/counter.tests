@@ -51,5 +51,5 @@ test "an order is 1¢ and shows no par if the last coin can't push anything off"
   tab = open_game()
   resume_after(tab, 5049, List.filled_by(aims.size, i => Move.drop_coin(coins[i], aims[i])))
   expect order(tab) == "Owed 1¢, Fallen 0¢, To go 1¢"
-  expect text_of(tab, ".counter hgroup p") == "8 of 8"
+  expect text_of(tab, ".counter hgroup p") == "8 of 8" and tab.is_disabled("Show me")
 }

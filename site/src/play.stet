@@ -14,8 +14,11 @@ const tick_ms = 1000.0 / 60.0
 // A customer stays this long to count their change.
 const farewell = 2200ms
 
+// The attendant holds each coin in the chute this long, for the player to study its aim.
+const lesson = 1s
+
 pub var current = saved.resume()
-pub var aim: Aim = furthest_aim / 2
+var aim: Aim = furthest_aim / 2
 pub var change_tray = Tray.holding(@current.game.books.change)
 var chosen = Coin.nickel
 
@@ -23,21 +26,24 @@ var chosen = Coin.nickel
 pub var is_browsing = false
 
 pub live phase = @current.game.phase
-pub live is_aiming = @phase == :aiming
+pub live is_aiming = @phase == :aiming and not @current.is_attended()
 pub live is_under_way = not @current.moves.is_empty() and @phase is not :over(_)
 
-// The coin in the chute. Once the chosen kind has run out, it's the first that's left.
+// The player's coin. Once the chosen kind has run out, it's the first that's left.
 pub live coin = if @current.game.books.stock.has(@chosen) {
   @chosen
 } else {
   @current.game.books.stock.first() else @chosen
 }
 
-pub live wanted = @current.game.owed - worth(@current.game.books.change)
-pub live sight: Sight = if @current.is_peeking() { :peek } else { :guide }
+// The coin in the chute, and where it's aimed.
+pub live chute: (Coin, Int) = @current.attendants_drop() else (@coin, @aim)
 
-pub live outlook: Forecast? = if @is_aiming {
-  foresee(@current.game.shelf, @coin, @aim, @sight)
+pub live wanted = @current.game.owed - worth(@current.game.books.change)
+pub live sight: Sight = if @current.is_peeking() or @current.is_attended() { :peek } else { :guide }
+
+pub live outlook: Forecast? = if @phase == :aiming {
+  foresee(@current.game.shelf, @chute.0, @chute.1, @sight)
 } else {
   none
 }
@@ -64,12 +70,14 @@ pub fn choose(kind: Coin) {
   if @current.game.books.stock.has(kind) { @chosen = kind }
 }
 
-pub fn aim_chute(to: Aim) { @aim = to }
+pub fn aim_chute(to: Aim) {
+  if not @current.is_attended() { @aim = to }
+}
 
 // The rails stop a coin a radius short of each end, so notches beyond that are skipped.
 pub fn nudge_chute(notches: Int) {
   margin = notch * (@coin.radius / F64(notch)).to_int_clamped(0, 10)
-  @aim = (@aim.clamp(margin, furthest_aim - margin) + notches * notch).clamp(0, furthest_aim)
+  aim_chute((@aim.clamp(margin, furthest_aim - margin) + notches * notch).clamp(0, furthest_aim))
 }
 
 fn make_move(move: Move) {
@@ -79,11 +87,17 @@ fn make_move(move: Move) {
   @is_browsing = false
   saved.keep(@current)
   saved.make_latest(@current.number)
-  if move == :second_chance { @change_tray = Tray {} }
-  if move is :drop_coin(dropped, _) {
-    sound.wake()
-    sound.clink(dropped, delay: F64(landed_tick) * tick_ms / 1000.0)
+  match move {
+    :drop_coin(dropped, _) => sound_drop(dropped)
+    :peek => {}
+    :second_chance => @change_tray = Tray {}
+    :show_me => sound.wake()
   }
+}
+
+fn sound_drop(dropped: Coin) {
+  sound.wake()
+  sound.clink(dropped, delay: F64(landed_tick) * tick_ms / 1000.0)
 }
 
 pub fn drop_coin() { make_move(:drop_coin(@coin, @aim)) }
@@ -91,6 +105,8 @@ pub fn drop_coin() { make_move(:drop_coin(@coin, @aim)) }
 pub fn peek() { make_move(:peek) }
 
 pub fn take_second_chance() { make_move(:second_chance) }
+
+pub fn call_attendant() { make_move(:show_me) }
 
 fn tick() {
   if @phase == :pushing {
@@ -120,6 +136,14 @@ task run_machine {
 task resume_when_revived {
   window.on_pageshow(event => if event.persisted { show(saved.resume()) })
   await until false
+}
+
+task attend {
+  run while @current.waiting_drop() is not none
+
+  await sleep(lesson)
+  sound_drop(@chute.0)
+  @current.attend()
 }
 
 task see_customer_off {

@@ -29,12 +29,13 @@ pub fn draw(pen: CanvasRenderingContext2D, glow: F64) {
 fn in_chute(above: Spot) -> Spot { Spot { x: above.x, y: cabinet.chute_y, scale: chute_scale } }
 
 fn draw_chute(pen: CanvasRenderingContext2D) {
-  (x, y) = landing(play.coin, play.aim)
+  (coin, aim) = play.chute
+  (x, y) = landing(coin, aim)
   held = in_chute(project(x, y))
-  cabinet.draw_chute(pen, held.x, play.coin.radius * chute_scale)
-  if play.is_aiming {
-    draw_coin(pen, play.coin, held)
-    guide.draw_landing(pen, play.coin, project(x, y))
+  cabinet.draw_chute(pen, held.x, coin.radius * chute_scale)
+  if play.phase == :aiming {
+    draw_coin(pen, coin, held)
+    guide.draw_landing(pen, coin, project(x, y))
   }
 }
 

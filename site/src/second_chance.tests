@@ -17,6 +17,7 @@ test "a second chance puts the coins back and ends a peek, which stays spent" {
   expect tab.is_disabled("Again ×3")
   drop_at(tab, :nickel, 220)
   expect order(tab) == "Owed 25¢, Fallen 1¢, To go 24¢"
+  expect tab.is_disabled("Show me")
   tab.click("Peek, 3 left")
   expect text_of(tab, "#forecast").starts_with("Exactly")
   expect tab.color_at(canvas, 300.0, 549.0).r > 150
@@ -26,7 +27,9 @@ test "a second chance puts the coins back and ends a peek, which stays spent" {
   expect_opening(tab)
   expect tab.color_at(canvas, 300.0, 549.0).r < 60
   expect text_of(tab, "#forecast") == "Nothing is sure to fall, 2¢ on the brink"
-  expect tab.is_enabled("Peek, 2 left") and tab.is_disabled("Again ×2")
+  expect tab.is_enabled("Peek, 2 left")
+    and tab.is_disabled("Again ×2")
+    and tab.is_enabled("Show me")
   tab.press("a")
   expect tab.is_disabled("Again ×2")
 

@@ -112,9 +112,14 @@ pub fn Shift.is_attended(self) -> Bool {
   @moves.last() == :show_me and @game.is_helped and not @game.is_served
 }
 
-// The drop that the attendant is about to make.
+// The drop that the attendant is about to make, or else the one that's being pushed.
+pub fn Shift.attendants_drop(self) -> (Coin, Int)? {
+  if not @is_attended() { return none }
+  @order.drops[if @game.phase == :aiming { @game.drops_made } else { @game.drops_made - 1 }]
+}
+
 pub fn Shift.waiting_drop(self) -> (Coin, Int)? {
-  if @is_attended() and @game.phase == :aiming { @order.drops[@game.drops_made] } else { none }
+  if @game.phase == :aiming { @attendants_drop() } else { none }
 }
 
 // The attendant's drops aren't moves, since "Show me" stands for them all.

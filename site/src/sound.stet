@@ -10,7 +10,8 @@ var audio: AudioContext? = none
 
 pub fn toggle() { @muted.set(@is_on) }
 
-// A browser allows sound only after a click or a key press, so each drop calls this.
+// A browser allows sound only after a click or a key press, so each drop calls this, and so does
+// "Show me".
 pub fn wake() {
   if @audio is none and window.supports("AudioContext") { @audio = AudioContext() }
 }

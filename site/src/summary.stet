@@ -16,6 +16,7 @@ pub view Summary(ending: Ending) {
   live number = play.current.number
   live exact = play.current.game.stars()
   live chances = play.current.chances_used()
+  live shown = play.current.game.helped_count()
 
   <section class="summary" aria-label="End of the shift">
     <h2>{headline(ending, @exact == customer_count and @chances == 0)}</h2>
@@ -28,6 +29,7 @@ pub view Summary(ending: Ending) {
       "{@exact} of {customer_count} paid exactly, with {money(play.current.game.books.reserve)} in reserve."
     </p>
     if @chances > 0 { <p>"{@chances.with_noun("second chance", "second chances")} used."</p> }
+    if @shown > 0 { <p>"{@shown.with_noun("customer", "customers")} shown."</p> }
     if saved.best(@number) is some(best) and best > @exact {
       <p>"Your best on this shift is {best}."</p>
     }
