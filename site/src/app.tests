@@ -2,6 +2,7 @@ import test_tabs { BoundingBox, BrowserTab, css, open_blank_tab, wait }
 import ./helpers {
   aim, canvas, drop_at, full_stock, open_game, order, resume_after, stock, text_of, whole_shift,
 }
+import ./shift { Move }
 
 with test_tabs
 
@@ -22,6 +23,14 @@ test "no key drops a coin while the instructions are open" {
   expect stock(tab) == full_stock
   tab.press("down")
   expect stock(tab) != full_stock
+}
+
+test "the instructions explain both kinds of help, and their keys" {
+  tab = open_game()
+  tab.click("How to play")
+  expect text_of(tab, ".help p b") == "Peek, Par, Again, Show me"
+  tab.click("Keys")
+  expect text_of(tab, ".help dt").contains("Peek, Again, Show me")
 }
 
 test "on a phone, the reserve, the order and the Drop button are on one screen" {
@@ -88,6 +97,7 @@ fn expect_fit_in_wide_windows(tab: BrowserTab, machine: [Str]) {
       expect_in_view(tab, width, height, machine + figures + [".controls button"])
       expect not tab.overflows_horizontally(css("html"))
       expect not tab.overflows_horizontally(css(".counter"))
+      expect not tab.overflows_horizontally(css(".controls"))
 
       // The picture keeps its shape, and is no smaller than on a small upright phone.
       picture = tab.bounding_box(canvas)
@@ -106,21 +116,39 @@ test "all that's needed to play is in view at once, in any window that's wider t
   expect_fit_in_wide_windows(tab, ["canvas"])
 }
 
+// It has every line and every button that a summary can have.
+fn open_fullest_summary(tab: BrowserTab, moves: List<Move>) {
+  tab.store(:local, "bests", `{"exact":[[9998,8]]}`)
+  resume_after(tab, 9998, [:show_me, :second_chance] + moves)
+  tab.set_frame_rate(4)
+  expect tab.is_visible("Your best on this shift is 8.")
+  expect tab.count(css(".summary p")) == 4 and tab.count(css(".summary button")) == 3
+}
+
 test "the summary and its buttons are in view, in any window that's wider than it's tall" {
   set_time_limit(3m)
   tab = open_blank_tab()
   if each(false, true) { tab.add_touch_screen() }
-  tab.store(:local, "bests", `{"exact":[[9998,8]]}`)
-  resume_after(tab, 9998, whole_shift(9998, 6))
-  tab.set_frame_rate(4)
-  expect tab.is_visible("Your best on this shift is 8.")
+  open_fullest_summary(tab, whole_shift(9998, 6))
   expect_fit_in_wide_windows(tab, [".summary"])
 }
 
-test "after two halves down the middle, all of the summary's buttons are in a short window" {
-  (width, height) = each((667, 375), (844, 390), (900, 650))
+test "so are the longest headline and the longest verdict, with a touch screen's larger buttons" {
+  set_time_limit(3m)
+  tab = open_blank_tab()
+  tab.add_touch_screen()
+  open_fullest_summary(tab, [:show_me, :show_me, :second_chance, :drop_coin(:half, 140)])
+  expect text_of(tab, ".summary h2") == "Your reserve is gone"
+  expect text_of(tab, "#speech").contains("too much with help, and your reserve had only")
+  expect_fit_in_wide_windows(tab, [".summary"])
+}
+
+test "after two halves down the middle, all of the summary's buttons are in the window" {
+  set_time_limit(2m)
+  (width, height) = each((667, 375), (844, 390), (900, 650), (390, 800), (1280, 800))
   tab = open_game()
   tab.resize(width, height)
+  expect_in_view(tab, width, height, ["canvas", ".stock", ".again", ".show-me", ".peek", ".drop"])
   for _ in 0..2 {
     drop_at(tab, :half, 220)
     wait(3s)
@@ -128,4 +156,19 @@ test "after two halves down the middle, all of the summary's buttons are in a sh
 
   expect text_of(tab, ".summary button") == "Second chance, Try it again, On to shift 2"
   expect_in_view(tab, width, height, ["header button", ".summary button", ".controls button"])
+}
+
+// The widths lie on both sides of each point where the buttons' layout changes.
+test "in an upright window, the help and the fullest summary are in view with Peek and Drop" {
+  set_time_limit(2m)
+  tab = open_blank_tab()
+  if each(false, true) { tab.add_touch_screen() }
+  open_fullest_summary(tab, whole_shift(9998, 6))
+  for (width, height) in [(320, 720), (360, 740), (480, 820), (481, 765), (567, 850), (768, 850)] {
+    tab.resize(width, height)
+    expect_in_view(tab, width, height, [".summary", ".controls button"])
+    for part in ["html", ".controls", ".again", ".show-me", ".peek", ".drop"] {
+      expect not tab.overflows_horizontally(css(part))
+    }
+  }
 }

@@ -7,7 +7,7 @@
 }
 
 .moves { display: flex; flex: 4 1 auto; gap: 5px; height: 48px }
-.moves button { flex: 1 1 auto; height: 100%; min-height: 0; padding: 0 2px }
+.moves button { flex: 1 1 auto; height: 100%; min-height: 0; padding: 0 2px; font-size: 0.875rem }
 .moves button:not(.drop) { border: 1px solid #a5762a; background: #0004; color: var(--cream) }
 .moves .drop { flex-grow: 3; padding-inline: 6px; font: bold 1.15rem var(--font-heading) }
 

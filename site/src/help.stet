@@ -5,6 +5,7 @@ import ./books { usual_tip }
 import ./coins { money }
 import ./controls
 import ./game { customer_count }
+import ./shift { chances_per_shift }
 
 pub view Legend() {
   <aside class="legend">
@@ -38,7 +39,17 @@ pub view Help(on.close) {
         <b>"Peek"</b>
         " shows all of it, wherever you aim, until your next drop. "
         <b>"Par"</b>
-        " is a number of drops that can pay an order exactly, from when its customer steps up."
+        " is the number of drops that the attendant takes to pay an order exactly."
+      </p>
+      <p>
+        <b>"Again"</b>
+        " is a second chance, and a game has {chances_per_shift}. It goes back to when the customer of "
+        "the latest drop stepped up, even if the shift has ended. Spent peeks stay spent."
+      </p>
+      <p>
+        <b>"Show me"</b>
+        " has the attendant pay an order with your coins, if none has been dropped for it yet. "
+        "That customer then earns no star and no tip, even after a second chance."
       </p>
       <details>
         <summary>"Keys"</summary>

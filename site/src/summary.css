@@ -1,6 +1,6 @@
 .summary {
   position: absolute;
-  inset: 12% 9% auto;
+  inset: 6% 9% auto;
   display: grid;
   justify-items: center;
   gap: 10px;
@@ -19,10 +19,17 @@ p { margin: 0 }
 .stars { color: #ffffff26; font-size: clamp(1.5rem, 5vw, 2.3rem); line-height: 1.2; letter-spacing: 3px }
 .won { color: #ffd75e; text-shadow: 0 0 14px #ffb62e99 }
 
+@media (max-width: 480px) {
+  .summary { inset: 10px 10px auto; gap: 6px; padding: 12px 8px; font-size: 0.9rem }
+  .row { --gap: 6px; margin-top: 0 }
+  button { padding-inline: 10px; font-size: 0.9rem }
+}
+
 @media (orientation: landscape) and (min-width: 560px) and ((max-width: 940px) or (max-height: 619px)) {
-  .summary { position: relative; inset: auto; grid-area: machine; align-self: center; margin: 10px; padding: 14px 10px }
+  .summary { position: relative; inset: auto; grid-area: machine; align-self: center; gap: 6px; margin: 10px; padding: 12px 8px; font-size: 0.9rem }
   h2 { font-size: 1.3rem }
   .stars { font-size: 1.5rem }
+  .row { --gap: 6px; margin-top: 0 }
 }
 
 @keyframes appear {

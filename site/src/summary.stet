@@ -25,14 +25,16 @@ pub view Summary(ending: Ending) {
         <span class.won={play.current.game.receipts.get(place)?.has_star() == true}>"★"</span>
       }
     </div>
-    <p>
-      "{@exact} of {customer_count} paid exactly, with {money(play.current.game.books.reserve)} in reserve."
-    </p>
-    if @chances > 0 { <p>"{@chances.with_noun("second chance", "second chances")} used."</p> }
-    if @shown > 0 { <p>"{@shown.with_noun("customer", "customers")} shown."</p> }
-    if saved.best(@number) is some(best) and best > @exact {
-      <p>"Your best on this shift is {best}."</p>
-    }
+    <div>
+      <p>
+        "{@exact} of {customer_count} paid exactly, with {money(play.current.game.books.reserve)} in reserve."
+      </p>
+      if @chances > 0 { <p>"{@chances.with_noun("second chance", "second chances")} used."</p> }
+      if @shown > 0 { <p>"{@shown.with_noun("customer", "customers")} shown."</p> }
+      if saved.best(@number) is some(best) and best > @exact {
+        <p>"Your best on this shift is {best}."</p>
+      }
+    </div>
     <div class="row">
       if play.current.allows(:second_chance) {
         <button on.click={play.take_second_chance()}>"Second chance"</button>
