@@ -1,7 +1,7 @@
 // The page is compared with a model of the ticket's words, in which nothing is saved or replayed:
 // each shift just has a game, which stays as it is until the player does something in it.
 import random
-import test_tabs { BrowserTab, css, wait }
+import test_tabs { BrowserTab, css, role, wait }
 import ./coins { money }
 import ./helpers { open_game, stock, text_of }
 
@@ -19,6 +19,7 @@ fn expect_shown(player: Player) {
   expect text_of(tab, "#shift") == "Shift {player.shown.number}"
   expect stock(tab) == counts.join(" ")
   expect text_of(tab, ".peek") == "Peek ×{player.shown.peeks_left()}"
+  expect text_of(tab, ".again") == "Again ×{player.shown.chances_left()}"
   expect text_of(tab, "#order dd").starts_with("{money(game.owed)}, {money(fallen)},")
   expect text_of(tab, "#reserve") == money(game.books.reserve)
   expect text_of(tab, ".counter hgroup p").starts_with("{game.customer() + 1} of 8")
@@ -48,27 +49,40 @@ fn Model.go_back(self, edit player: Player) {
 }
 
 fn Model.press(edit self, edit player: Player, button: Str, number: ShiftNumber) {
-  player.tab.click(button)
+  // By its name alone, an arrow can't be told from its tooltip.
+  player.tab.click(role(:button, button))
   @latest = number
   @arrive(edit player, number)
 }
 
+table key_for(move: Move) -> Str {
+  :drop_coin(_, _) => "down"
+  :peek            => "p"
+  :second_chance   => "a"
+  :show_me         => "s"
+}
+
+// Waits for the push and the verdict, and first for the attendant if they may be at work.
+fn let_finish(player: Player) {
+  wait(if player.shown.moves.last() == :show_me { 11s } else { 4500ms })
+}
+
 // It doesn't wait afterward, so the next step may leave a drop in mid-push.
 fn Model.make(edit self, edit player: Player, move: Move) {
-  wait(4500ms)
+  let_finish(player)
   if not player.shown.play(move) { return }
   if move is :drop_coin(kind, at) { helpers.aim(player.tab, kind, at) }
-  player.tab.press(if move == :peek { "p" } else { "down" })
+  player.tab.press(key_for(move))
   player.shown.skip_ahead()
   @games[player.shown.number] = copy player.shown
   @latest = player.shown.number
 }
 
 fn Model.start_afresh(edit self, edit player: Player, ended_button: Str) {
-  wait(4500ms)
+  let_finish(player)
   (number, moves) = (player.shown.number, copy player.shown.moves)
   is_over = player.shown.game.phase is :over(_)
-  player.tab.click(if is_over { ended_button } else { "Start over" })
+  player.tab.click(role(:button, if is_over { ended_button } else { "Start over" }))
   if not is_over and not moves.is_empty() { player.tab.click("Give it up") }
   if @games.get(number)?.moves == moves { @games[number] = Shift(number) }
   @latest = number
@@ -79,7 +93,7 @@ fn Model.start_afresh(edit self, edit player: Player, ended_button: Str) {
 fn Model.take_step(edit self, edit player: Player, edit rng: random.Rng) {
   number = player.shown.number
   largest = player.shown.game.books.stock.last() else panic("no run is 24 drops long")
-  match rng.below(14) {
+  match rng.below(18) {
     0..=3 => @make(edit player, :drop_coin(largest, 5 * rng.between(30, 58)))
     4 => @make(edit player, :peek)
     5 => @start_afresh(edit player, if rng.below(2) == 0 { "Start over" } else { "Try it again" })
@@ -87,6 +101,8 @@ fn Model.take_step(edit self, edit player: Player, edit rng: random.Rng) {
     7 => @follow_link(edit player, "/")
     8 | 9 if player.can_go_back => @go_back(edit player)
     8..=11 if number > 1 => @press(edit player, "Previous shift", number - 1)
+    14 | 15 => @make(edit player, :second_chance)
+    16 | 17 => @make(edit player, :show_me)
     else => if player.tab.count(css(".summary")) == 1 {
       @press(edit player, "On to shift {number + 1}", number + 1)
     } else {
@@ -96,10 +112,10 @@ fn Model.take_step(edit self, edit player: Player, edit rng: random.Rng) {
 }
 
 test "whatever two tabs do, each shift is found as it was left" {
-  set_time_limit(3m)
+  set_time_limit(5m)
   var rng = random.new(each(1, 2, 3)), model = Model {}
   var players = List.filled_by(2, _ => Player { tab: open_game(), shown: Shift(1) })
-  for _ in 0..10 {
+  for _ in 0..13 {
     edit player = players[rng.below(2)]
     for _ in 0..3 { model.take_step(edit player, edit rng) }
   }
