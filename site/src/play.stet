@@ -157,7 +157,7 @@ task see_customer_off {
 // A tab that ends another shift in the same moment may write over this result, so it's put back.
 task record_result {
   run while @phase is :over(_)
-  restart on @current.number, saved.best(@current.number)
+  restart on @current.number, @current.game.stars(), saved.best(@current.number)
 
   saved.keep_best(@current.number, @current.game.stars())
 }

@@ -307,3 +307,34 @@ test "a best result outlasts another tab's that's saved at the same moment" {
   wait(1s)
   expect finish(tab, 2, 0) == "0, best 2" and finish(tab, 1, 0) == "0, best 8"
 }
+
+test "Back gives back no help, and records an ending that was reached since the page was left" {
+  set_time_limit(2m)
+  tab = open_game()
+  resume_after(tab, 1, [:drop_coin(:half, 220), :drop_coin(:half, 220)])
+  expect text_of(tab, ".summary p").starts_with("0 of 8")
+  tab.visit("/?shift=2")
+
+  // This is what's saved if the last of these drops is left in mid-push.
+  moves: List<Move> = [:drop_coin(:half, 220), :second_chance, :peek] + whole_shift(1, 2)
+  tab.store(:local, "progress/1", json.encode(Progress { number: 1, moves }))
+  tab.back()
+  expect tab.is_enabled("Again ×2") and tab.is_disabled("Peek, 2 left")
+  expect text_of(tab, ".summary p").starts_with("4 of 8")
+  expect finish(tab, 1, 0) == "0, best 4"
+}
+
+test "every ending records its result, and a worse one after going back leaves the best" {
+  set_time_limit(2m)
+  tab = open_game()
+  expect finish(tab, 1, 8) == "8"
+  tab.click("Second chance")
+  tab.click("Show me")
+  wait(10s)
+  expect text_of(tab, ".summary p").starts_with("7 of 8")
+  expect tab.is_visible("Your best on this shift is 8.")
+
+  resume_after(tab, 2, whole_shift(2, 0))
+  tab.click("Second chance")
+  expect tab.stored(:local, "bests") == `{"exact":[[1,8],[2,0]]}`
+}
