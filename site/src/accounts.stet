@@ -32,7 +32,12 @@ view Queue() {
         <li class.current={place == play.current.game.customer()}>
           <span>{customers.in_queue(play.current.number, place).title}</span>
           if play.current.game.receipts.get(place) is some(receipt) {
-            <b class.exact={receipt.has_star()} class.helped={receipt.is_helped and receipt.is_exact()}>{outcome(receipt)}</b>
+            <b
+              class.exact={receipt.has_star()}
+              class.helped={receipt.is_helped and receipt.is_exact()}
+            >
+              {outcome(receipt)}
+            </b>
           }
         </li>
       }

@@ -210,6 +210,13 @@ pub fn Game.after_call(take self, owed: Owed) -> Game {
   self
 }
 
+pub fn Game.after_mark(take self) -> Game {
+  proved require @drops_made == 0
+
+  @mark_helped()
+  self
+}
+
 // The receipt of the customer at the counter, if their order has been settled.
 pub fn Game.receipt(self) -> Receipt? {
   if @is_served { @receipts.last() } else { none }
@@ -227,6 +234,11 @@ pub fn Game.stars(self) -> Size {
   claim result == @receipts.count(receipt => receipt.paid == receipt.owed and not receipt.is_helped)
 
   @receipts.count(receipt => receipt.has_star())
+}
+
+// Whether the customer at this place in the queue has been shown.
+pub spec fn Game.was_helped(self, place: Int) -> Bool {
+  @receipts.get(place)?.is_helped else (place == @receipts.size and @is_helped and not @is_served)
 }
 
 // After a second chance, a customer who was helped may be left without a receipt.

@@ -18,6 +18,24 @@ pub Move is Json
 // the mark of any help that they've had.
 data Checkpoint { game: Game, order: dealer.Order }
 
+// What the reserve must hold, if it began at 35¢ and only tips and charges have changed it.
+spec fn earned_reserve(game: Game) -> Int {
+  35 + game.receipts.sum(receipt => receipt.tip - receipt.charge)
+}
+
+// `start` is from before the first drop for the customer of `game`'s latest drop, and has all the
+// same money.
+spec fn leads_to(start: Checkpoint, game: Game) -> Bool {
+  latest = if game.drops_made > 0 { game.customer() } else { game.customer() - 1 }
+  start.game.drops_made == 0
+    and start.game.customer() == latest
+    and start.game.receipts == game.receipts[..latest]
+    and start.game.is_helped == game.was_helped(latest)
+    and start.game.total() == game.total()
+    and start.game.owed == start.order.owed
+    and start.game.books.reserve == earned_reserve(start.game)
+}
+
 pub type Shift {
   pub readonly number: ShiftNumber,
   pub readonly game: Game,
@@ -29,16 +47,28 @@ pub type Shift {
   // The par that's shown belongs to the order that's being paid.
   claim @game.owed == @order.owed
   // The reserve starts at 35¢, and nothing but tips and charges changes it.
-  claim @game.books.reserve == 35 + @game.receipts.sum(receipt => receipt.tip - receipt.charge)
-  // Every coin that has left the stock is in the list of moves, which is what gets saved.
-  claim @game.books.stock.size >= 24 - @moves.count(move => move is :drop_coin(_, _))
-  claim if not @moves.has(:second_chance) {
-    @game.books.stock.size == 24 - @moves.count(move => move is :drop_coin(_, _))
+  claim @game.books.reserve == earned_reserve(@game)
+  // Every coin that has left the stock is in the list of moves, which is what gets saved. With
+  // help, the stock changes only by a move, or by the attendant whom the latest move called.
+  claim if @moves.all(move => move is :drop_coin(_, _) | :peek) {
+    @game.books.stock.size == 24 - @moves.count(move => move != :peek)
+  }
+  claim every method {
+    @game.books.stock == old @game.books.stock
+      or @moves.size > old @moves.size
+      or old @moves.last() == :show_me
   }
   claim @moves.count(move => move == :peek) <= 3
   claim @moves.count(move => move == :second_chance) <= 3
+  claim if @checkpoint is some(start) { leads_to(start, @game) } else { @game.drops_made == 0 }
+  // A customer who has just been shown and has no drop yet is about to get the attendant's.
+  claim if @game.is_helped and @game.drops_made == 0 and @checkpoint is not none { @is_attended() }
   claim every method {
     @number == old @number and @game.total() == old @game.total()
+  }
+  // Going back never makes a customer who was shown count as one who wasn't.
+  claim every method {
+    every place in 0..8 { @game.was_helped(place) or not (old @game).was_helped(place) }
   }
 
 table opening_count(coin: Coin) -> Size {
@@ -65,25 +95,57 @@ pub fn Shift.play(edit self, move: Move) -> Bool {
   claim if result { @moves == old @moves + [move] }
   claim move == :second_chance or @order == old @order
 
+  // While the attendant is at work, the player can do nothing.
+  spec is_free = not old @is_attended()
+  claim is_free or not result
+
   // A drop is the game's own, of that coin at that aim.
-  claim if move is :drop_coin(coin, aim) {
+  claim if is_free and move is :drop_coin(coin, aim) {
     result == (old @game.phase == :aiming and old @game.books.stock.has(coin))
       and identical(@game, (old @game).after_drop(coin, aim))
   }
 
   claim if result and move is :drop_coin(coin, aim) {
     identical(@game.shelf, (old @game.shelf).after_drop(coin, aim))
+      and identical(@checkpoint, (old self).checkpoint_after_drop())
   }
 
   // A peek changes nothing in the game, and isn't spent while another is still showing.
   spec has_peek = (old @moves).count(made => made == :peek) < 3 and (old @moves).last() != :peek
   claim if move == :peek {
-    result == (old @game.phase == :aiming and has_peek) and identical(@game, old @game)
+    result == (is_free and old @game.phase == :aiming and has_peek)
+      and identical(self, Shift { ..old self, moves: @moves })
+  }
+
+  // A second chance puts back the whole game and its order, and the next one needs another drop.
+  spec has_chance = (old @moves).count(made => made == :second_chance) < 3
+  claim if move == :second_chance {
+    result
+      == (is_free and has_chance and old @game.shelf.is_still() and old @checkpoint is not none)
+  }
+
+  claim if result and move == :second_chance {
+    old @checkpoint is some(start)
+      and identical(@game, start.game)
+      and @order == start.order
+      and @checkpoint is none
+  }
+
+  // "Show me" only marks the customer, and sets the attendant to work.
+  spec is_untouched = old @game.phase == :aiming and old @game.drops_made == 0
+  claim if move == :show_me {
+    result == (is_free and is_untouched and @order.drops.size > 0)
+  }
+
+  claim if result and move == :show_me {
+    identical(@game, (old @game).after_mark())
+      and identical(@checkpoint, old @checkpoint)
+      and @is_attended()
   }
 
   if not @allows(move) { return false }
   match move {
-    :drop_coin(coin, aim) => @drop_coin(coin, aim)
+    :drop_coin(coin, aim) => make_drop(edit @game, edit @checkpoint, @order, coin, aim)
     :peek => {}
     :second_chance => {
       start = @checkpoint.take() else panic("a second chance needs a drop to take back")
@@ -124,12 +186,33 @@ pub fn Shift.waiting_drop(self) -> (Coin, Int)? {
 
 // The attendant's drops aren't moves, since "Show me" stands for them all.
 pub fn Shift.attend(edit self) {
-  if @waiting_drop() is some((coin, aim)) { @drop_coin(coin, aim) }
+  claim @moves == old @moves and @order == old @order
+  claim if old @is_attended() and old @game.phase == :aiming {
+    (old @order.drops).get(old @game.drops_made) is some((coin, aim))
+      and identical(@game, (old @game).after_drop(coin, aim))
+      and identical(@checkpoint, (old self).checkpoint_after_drop())
+  } else {
+    identical(self, old self)
+  }
+
+  (coin, aim) = @waiting_drop() else return
+  make_drop(edit @game, edit @checkpoint, @order, coin, aim)
 }
 
-fn Shift.drop_coin(edit self, coin: Coin, aim: Int) {
-  if @game.drops_made == 0 { @checkpoint = Checkpoint { game: @game, order: @order } }
-  if not @game.drop_coin(coin, aim) { panic("a drop is only made if it's allowed") }
+fn make_drop(
+  edit game: Game,
+  edit checkpoint: Checkpoint?,
+  order: dealer.Order,
+  coin: Coin,
+  aim: Int,
+) {
+  if game.drops_made == 0 { checkpoint = Checkpoint { game, order } }
+  if not game.drop_coin(coin, aim) { panic("a drop is only made if it's allowed") }
+}
+
+// A customer's first drop keeps the game just as it stood, and their later drops leave that alone.
+spec fn Shift.checkpoint_after_drop(self) -> Checkpoint? {
+  if @game.drops_made == 0 { Checkpoint { game: @game, order: @order } } else { @checkpoint }
 }
 
 pub fn Shift.tick(edit self) -> List<Piece> {
@@ -141,6 +224,7 @@ pub fn Shift.tick(edit self) -> List<Piece> {
 
 pub fn Shift.call_next(edit self) {
   claim identical(@game, (old @game).after_call(@order.owed)) and @moves == old @moves
+  claim identical(@checkpoint, old @checkpoint)
 
   // The order is made up for this customer, from the shelf and the coins as they now are.
   claim @order

@@ -29,7 +29,9 @@ pub view Summary(ending: Ending) {
       <p>
         "{@exact} of {customer_count} paid exactly, with {money(play.current.game.books.reserve)} in reserve."
       </p>
-      if @chances > 0 { <p>"{@chances.with_noun("second chance", "second chances")} used."</p> }
+      if @chances > 0 {
+        <p>"{@chances.with_noun("second chance", "second chances")} used."</p>
+      }
       if @shown > 0 { <p>"{@shown.with_noun("customer", "customers")} shown."</p> }
       if saved.best(@number) is some(best) and best > @exact {
         <p>"Your best on this shift is {best}."</p>
