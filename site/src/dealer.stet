@@ -53,9 +53,19 @@ const rehearsals = 24
 // This is for when no single drop can push anything off.
 const last_resort = Order { owed: 1, drops: [] }
 
+// These drops push off just what's `wanted`, and it isn't reached before the last of them.
+pub spec fn pays_in_par(current: Shelf, drops: [(Coin, Int)], wanted: Int) -> Bool {
+  current.takings(drops) == wanted
+    and (drops.is_empty() or current.takings(drops[..drops.size - 1]) < wanted)
+}
+
 pub fn order(current: Shelf, stock: [Coin], shift_number: Int, customer: Int) -> Order {
   // An order that has a par asks for just what those drops push off.
   claim result.drops.is_empty() or value(rehearse(current, result.drops)) == result.owed
+
+  // None of those drops comes after the order is paid, and there are no more of them than coins.
+  claim result.drops.is_empty() or pays_in_par(current, result.drops, result.owed)
+  claim result.drops.size <= stock.size
 
   // It has none only if no coin that's left would push anything off, from any notch.
   claim if result.drops.is_empty() {
@@ -68,6 +78,8 @@ pub fn order(current: Shelf, stock: [Coin], shift_number: Int, customer: Int) ->
 
   var rng = random.stream(shift_number, customer + 1), plans = List<Drops>()
   for _ in 0..rehearsals {
+    invariant every plan in plans { plan.size <= stock.size }
+
     var drops = Drops()
     for coin in rng.sample(stock, drops_to_rehearse(customer)) {
       drops.push((coin, notch * rng.between(0, furthest_aim / notch)))
@@ -83,7 +95,13 @@ pub fn order(current: Shelf, stock: [Coin], shift_number: Int, customer: Int) ->
 
 // A plan's last drops may push nothing off, and the order is settled before they could be made.
 fn without_idle_drops(current: Shelf, take made: Order) -> Order {
+  proved require made.drops.is_empty() or current.takings(made.drops) == made.owed
+  claim result.owed == (old made).owed and result.drops.size <= (old made).drops.size
+  claim result.drops.is_empty() == (old made).drops.is_empty()
+  claim result.drops.is_empty() or pays_in_par(current, result.drops, result.owed)
+
   while made.drops.size > 1 {
+    proof last_drop_takes_nothing_back(current, made.drops)
     if value(rehearse(current, made.drops[..made.drops.size - 1])) != made.owed { break }
     _ = made.drops.pop()
   }
@@ -91,11 +109,18 @@ fn without_idle_drops(current: Shelf, take made: Order) -> Order {
   made
 }
 
+proof fn last_drop_takes_nothing_back(current: Shelf, drops: [(Coin, Int)]) {
+  require not drops.is_empty()
+  claim current.takings(drops[..drops.size - 1]) <= current.takings(drops)
+}
+
 // Each kind of coin that's left, at each notch.
 fn single_drops(stock: [Coin]) -> List<Drops> {
   claim every coin in stock {
     every place in 0..=furthest_aim / notch { result.has([(coin, notch * place)]) }
   }
+
+  claim every drops in result { drops.size <= stock.size }
 
   var plans = List<Drops>()
   for place in 0..=furthest_aim / notch {
@@ -112,7 +137,9 @@ fn single_drops(stock: [Coin]) -> List<Drops> {
 // The first plan that makes a fair order, or else the last one that pushes anything off.
 fn pick_order(current: Shelf, plans: [Drops]) -> Order? {
   claim if result is some(made) {
-    not made.drops.is_empty() and value(rehearse(current, made.drops)) == made.owed
+    not made.drops.is_empty()
+      and value(rehearse(current, made.drops)) == made.owed
+      and plans.has(made.drops)
   } else {
     every drops in plans { value(rehearse(current, drops)) == 0 }
   }
@@ -136,8 +163,14 @@ fn is_forgiving(current: Shelf, wanted: Order) -> Bool {
 }
 
 fn rehearse(current: Shelf, drops: [(Coin, Int)], nudge: Int = 0) -> List<Piece> {
+  claim if nudge == 0 { value(result) == current.takings(drops) }
+
   var trial = copy current, fallen = List<Piece>()
-  for (coin, aim) in drops {
+  for i, (coin, aim) in drops {
+    invariant if nudge == 0 {
+      value(fallen) + trial.takings(drops[i..]) == current.takings(drops)
+    }
+
     trial.place(coin, landing(coin, aim + nudge))
     fallen.append(trial.finish_stroke())
   }

@@ -173,22 +173,43 @@ pub spec fn Shelf.will_fall(self) -> [Piece] {
   fallen + next.will_fall()
 }
 
+// The shelf as it will then be.
+pub spec fn Shelf.at_rest(self) -> Shelf {
+  decreases if @stroke is some(tick) { brake_tick + 1 - tick } else { 0 }
+
+  if @is_still() { return self }
+  (next, _) = @try_tick() else return self
+  next.at_rest()
+}
+
+// What these drops will push off a still shelf, if each is left to come to rest.
+pub spec fn Shelf.takings(self, drops: [(Coin, Int)]) -> Int {
+  decreases drops.size
+  claim result >= 0
+
+  (coin, aim) = drops.first() else return 0
+  dropped = @try_drop(coin, aim) else return 0
+  dropped.cents_to_fall() + dropped.at_rest().takings(drops[1..])
+}
+
 pub spec fn Shelf.cents_to_fall(self) -> Int { @will_fall().sum(piece => piece.coin.cents) }
 
 // A recursive spec function can only use a call whose result is optional. To the prover, this is
 // none just if the tick never returns.
 fn Shelf.try_tick(self) -> (Shelf, List<Piece>)? { @after_tick() }
+fn Shelf.try_drop(self, coin: Coin, aim: Int) -> Shelf? { @after_drop(coin, aim) }
 
 // Runs the rest of the stroke at once, and returns the coins that fell.
 pub fn Shelf.finish_stroke(edit self) -> List<Piece> {
   claim terminates
   claim @is_still() and @cents() + value(result) == old @cents()
-  claim identical(result, (old self).will_fall())
+  claim identical(result, (old self).will_fall()) and identical(self, (old self).at_rest())
 
   var fallen = List<Piece>()
   while not @is_still() {
     decreases if @stroke is some(tick) { brake_tick + 1 - tick } else { 0 }
     invariant identical(fallen + @will_fall(), (old self).will_fall())
+    invariant identical(@at_rest(), (old self).at_rest())
 
     fallen.append(@tick())
   }

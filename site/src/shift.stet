@@ -1,6 +1,6 @@
 // A shift is one game, dealt from its number. Its list of moves is enough to play it again.
 import json { Json }
-import ./coins { Coin }
+import ./coins { Coin, worth }
 import ./dealer
 import ./game { Game }
 import ./shelf { Aim, Piece }
@@ -34,6 +34,14 @@ spec fn leads_to(start: Checkpoint, game: Game) -> Bool {
     and start.game.total() == game.total()
     and start.game.owed == start.order.owed
     and start.game.books.reserve == earned_reserve(start.game)
+    and (start.order.drops.is_empty() or is_on_course(start.game, start.order))
+}
+
+// Once the shelf has stopped, the rest of the order's drops will pay just what's still to go.
+spec fn is_on_course(game: Game, order: dealer.Order) -> Bool {
+  to_go = game.owed - worth(game.books.change) - game.shelf.cents_to_fall()
+  0 <= order.drops.size - game.drops_made <= game.books.stock.size
+    and dealer.pays_in_par(game.shelf.at_rest(), order.drops[game.drops_made..], to_go)
 }
 
 pub type Shift {
@@ -61,6 +69,10 @@ pub type Shift {
   claim @moves.count(move => move == :peek) <= 3
   claim @moves.count(move => move == :second_chance) <= 3
   claim if @checkpoint is some(start) { leads_to(start, @game) } else { @game.drops_made == 0 }
+  // An order can be paid in par when its customer steps up, and the attendant keeps to that course.
+  claim if @is_attended() or (@game.drops_made == 0 and not @order.drops.is_empty()) {
+    is_on_course(@game, @order)
+  }
   // A customer who has just been shown and has no drop yet is about to get the attendant's.
   claim if @game.is_helped and @game.drops_made == 0 and @checkpoint is not none { @is_attended() }
   claim every method {
@@ -218,6 +230,18 @@ spec fn Shift.checkpoint_after_drop(self) -> Checkpoint? {
 pub fn Shift.tick(edit self) -> List<Piece> {
   claim identical((@game, result), (old @game).after_tick())
   claim identical(self, Shift { ..old self, game: @game })
+
+  // The attendant stops only by paying exactly, in par, for no star and no change in the reserve.
+  claim if old @is_attended() {
+    @game.stars() == old @game.stars() and @game.books.reserve == old @game.books.reserve
+  }
+
+  claim if old @is_attended() and not @is_attended() {
+    @game.receipt()?.paid == @game.owed and @game.drops_made == @order.drops.size
+  }
+
+  // The attendant is never stranded by the end of the shift.
+  claim if @is_attended() { @game.phase is :aiming | :pushing }
 
   @game.tick()
 }
