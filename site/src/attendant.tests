@@ -47,7 +47,8 @@ test "the attendant holds a coin at its aim, as on a peek, and then pays for no 
   expect audit(tab) == "$4.00, $2.47, 0¢, 25¢, 0¢, 35¢, $7.07"
 
   wait(2s)
-  expect text_of(tab, ".counter hgroup") == "Pip 2 of 8 · Par 1" and tab.is_enabled("Peek, 3 left")
+  expect text_of(tab, ".counter hgroup") == "Pip 2 of 8 · Par 1 · 0 drops"
+    and tab.is_enabled("Peek, 3 left")
   expect order(tab) == "Owed 61¢, Fallen 0¢, To go 61¢"
   tab.press("s")
   wait(500ms)
@@ -88,7 +89,7 @@ test "a customer stays helped after a second chance, and leaving partway counts 
   tab.click("Again ×3")
   serve(tab, :nickel, 40)
   expect text_of(tab, "#queue b") == "25¢ with help" and text_of(tab, "#reserve") == "35¢"
-  expect text_of(tab, ".counter hgroup") == "Pip 2 of 8 · Par 2"
+  expect text_of(tab, ".counter hgroup") == "Pip 2 of 8 · Par 2 · 0 drops"
   expect order(tab) == "Owed 7¢, Fallen 0¢, To go 7¢"
 
   tab.click("Show me")
@@ -135,7 +136,7 @@ test "the attendant can serve everyone, which earns no star and no best" {
   set_time_limit(4m)
   tab = open_game()
   for i, par in [1, 1, 1, 1, 2, 3, 2, 3] {
-    expect text_of(tab, ".counter hgroup p") == "{i + 1} of 8 · Par {par}"
+    expect text_of(tab, ".counter hgroup p") == "{i + 1} of 8 · Par {par} · 0 drops"
     show_me(tab)
   }
 

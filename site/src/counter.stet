@@ -21,6 +21,8 @@ pub view Counter() {
       <p>
         "{@place + 1} of {customer_count}"
         if @par > 0 { " · Par {@par}" }
+        " · {play.current.game.drops_made.with_noun("drop", "drops")}"
+        if play.current.game.is_helped { " · with help" }
       </p>
     </hgroup>
     <dl id="order">

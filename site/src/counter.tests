@@ -1,6 +1,6 @@
 import test_tabs { becomes_true, role, wait }
 import ./coins { Coin }
-import ./helpers { aim, canvas, drop_at, open_game, order, resume_after, text_of }
+import ./helpers { aim, canvas, drop_at, open_game, order, par_line, resume_after, text_of }
 import ./shelf { Aim }
 import ./shift { Move }
 
@@ -17,7 +17,7 @@ test "exact change pleases a customer, and the next one finds the tray empty" {
   expect gold.r > 200 and gold.g > 160 and gold.b < 110
 
   wait(3s)
-  expect text_of(tab, ".counter hgroup") == "Pip 2 of 8 · Par 2"
+  expect text_of(tab, ".counter hgroup") == "Pip 2 of 8 · Par 2 · 0 drops"
   expect order(tab).contains("Fallen 0¢") and tab.color_at(canvas, 300.0, 549.0).r < 60
 }
 
@@ -29,6 +29,31 @@ test "change adds up over drops, and the excess is charged" {
   expect order(tab) == "Owed 25¢, Fallen 26¢, Over 1¢"
   expect text_of(tab, "#speech") == "Too much! 1¢ comes out of your reserve."
   expect tab.is_visible(role(:img, "Mrs. Abara, startled"))
+}
+
+test "the count has this customer's drops, after a reload too, but none that were taken back" {
+  tab = open_game()
+  expect par_line(tab) == "1 of 8 · Par 1 · 0 drops"
+  drop_at(tab, :nickel, 220)
+  tab.reload()
+  tab.press("p")
+  expect par_line(tab) == "1 of 8 · Par 1 · 1 drop"
+  drop_at(tab, :nickel, 20)
+  expect par_line(tab) == "1 of 8 · Par 1 · 2 drops"
+  tab.press("a")
+  expect par_line(tab) == "1 of 8 · Par 1 · 0 drops"
+}
+
+test "the attendant's drops count, and the line says who has been shown, after going back too" {
+  tab = open_game()
+  tab.click("Show me")
+  expect par_line(tab) == "1 of 8 · Par 1 · 0 drops · with help"
+  wait(3s)
+  expect par_line(tab) == "1 of 8 · Par 1 · 1 drop · with help"
+  wait(3s)
+  expect par_line(tab) == "2 of 8 · Par 1 · 0 drops"
+  tab.press("a")
+  expect par_line(tab) == "1 of 8 · Par 1 · 0 drops · with help"
 }
 
 test "the right amount isn't enough while the shelf is still moving" {
@@ -51,5 +76,5 @@ test "an order is 1¢ and shows no par if the last coin can't push anything off"
   tab = open_game()
   resume_after(tab, 5049, List.filled_by(aims.size, i => Move.drop_coin(coins[i], aims[i])))
   expect order(tab) == "Owed 1¢, Fallen 0¢, To go 1¢"
-  expect text_of(tab, ".counter hgroup p") == "8 of 8" and tab.is_disabled("Show me")
+  expect par_line(tab) == "8 of 8 · 0 drops" and tab.is_disabled("Show me")
 }

@@ -41,6 +41,8 @@ pub fn drop_at(tab: BrowserTab, coin: Coin, at: Int) {
 
 pub fn order(tab: BrowserTab) -> Text { tab.texts(css("#order div")).join(", ") }
 
+pub fn par_line(tab: BrowserTab) -> Text { text_of(tab, ".counter hgroup p") }
+
 pub fn text_of(tab: BrowserTab, selector: Str) -> Text { tab.texts(css(selector)).join(", ") }
 
 // Waits for the verdict too, and for the next customer.

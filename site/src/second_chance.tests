@@ -7,7 +7,7 @@ import ./helpers {
 with test_tabs
 
 fn expect_opening(tab: BrowserTab) {
-  expect text_of(tab, ".counter hgroup") == "Mrs. Abara 1 of 8 · Par 1"
+  expect text_of(tab, ".counter hgroup") == "Mrs. Abara 1 of 8 · Par 1 · 0 drops"
   expect order(tab) == "Owed 25¢, Fallen 0¢, To go 25¢" and stock(tab) == full_stock
   expect audit(tab) == "$4.00, $2.72, 0¢, 0¢, 0¢, 35¢, $7.07" and text_of(tab, "#queue b") == ""
 }
@@ -75,7 +75,7 @@ test "the summary's second chance reopens the game, is saved, and leaves the bes
   // The second click lands on the machine, and mustn't drop a coin.
   tab.double_click("Second chance")
   for _ in 0..2 {
-    expect text_of(tab, ".counter hgroup") == "Pip 2 of 8 · Par 2"
+    expect text_of(tab, ".counter hgroup") == "Pip 2 of 8 · Par 2 · 0 drops"
     expect order(tab) == "Owed 7¢, Fallen 0¢, To go 7¢" and stock(tab) == "×7 ×5 ×6 ×3 ×2"
     expect audit(tab) == "$3.80, $2.67, 0¢, 20¢, 0¢, 40¢, $7.07"
     expect text_of(tab, "#queue .exact") == "25¢ exactly"
