@@ -6,7 +6,7 @@ import ./game { Game, customer_count }
 import ./play
 import ./shift { opening_reserve }
 
-const fullest_reserve = opening_reserve + customer_count * books.usual_tip
+const fullest_reserve = opening_reserve + customer_count * (books.usual_tip + books.usual_bonus)
 
 pub view Accounts() {
   <div class="accounts">
@@ -70,7 +70,7 @@ fn holdings(state: Game) -> List<(Text, Int)> {
     ("Coins to drop", worth(state.books.stock)),
     ("Fallen, not yet paid", worth(state.books.change)),
     ("Paid to customers", state.books.paid_out),
-    ("Repaid to the house", state.books.house),
+    ("The house", state.books.house),
     ("Reserve", state.books.reserve),
   ]
 }

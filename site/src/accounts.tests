@@ -7,21 +7,21 @@ test "the accounts follow each cent through an overpaid order, and the total nev
   tab = open_game()
   expect text_of(tab, "#audit dt")
     == "Shelf, Coins to drop, Fallen, not yet paid, Paid to customers, "
-      + "Repaid to the house, Reserve, Total"
-  expect text_of(tab, "#audit dd") == "$4.00, $2.72, 0¢, 0¢, 0¢, 35¢, $7.07"
+      + "The house, Reserve, Total"
+  expect text_of(tab, "#audit dd") == "$4.00, $2.72, 0¢, 0¢, 40¢, 35¢, $7.47"
   drop_at(tab, :nickel, 220)
-  expect text_of(tab, "#audit dd") == "$4.04, $2.67, 1¢, 0¢, 0¢, 35¢, $7.07"
-  always(() => text_of(tab, ".total dd") == "$7.07", () => drop_at(tab, :nickel, 20))
-  expect text_of(tab, "#audit dd") == "$3.84, $2.62, 0¢, 26¢, 1¢, 34¢, $7.07"
+  expect text_of(tab, "#audit dd") == "$4.04, $2.67, 1¢, 0¢, 40¢, 35¢, $7.47"
+  always(() => text_of(tab, ".total dd") == "$7.47", () => drop_at(tab, :nickel, 20))
+  expect text_of(tab, "#audit dd") == "$3.84, $2.62, 0¢, 26¢, 41¢, 34¢, $7.47"
   expect text_of(tab, "#reserve") == "34¢"
   expect text_of(tab, "#queue .current") == "Mrs. Abara 1¢ over"
 }
 
-test "a tip moves from the customer to the reserve" {
+test "a tip moves from the customer to the reserve, and a bonus from the house" {
   tab = open_game()
   drop_at(tab, :nickel, 40)
   wait(3s)
-  expect text_of(tab, "#audit dd") == "$3.80, $2.67, 0¢, 20¢, 0¢, 40¢, $7.07"
-  expect text_of(tab, "#reserve") == "40¢"
+  expect text_of(tab, "#audit dd") == "$3.80, $2.67, 0¢, 20¢, 35¢, 45¢, $7.47"
+  expect text_of(tab, "#reserve") == "45¢"
   expect text_of(tab, "#queue b") == "25¢ exactly" and text_of(tab, "#queue .current") == "Pip"
 }

@@ -65,7 +65,8 @@ test "on a phone that's held sideways, a coin can be aimed and dropped without s
   tab.click("Drop")
   wait(2s)
   expect order(tab) == "Owed 25¢, Fallen 25¢, To go 0¢"
-  expect tab.stored(:local, "progress/1") == `{"number":1,"moves":[{"drop_coin":["nickel",40]}]}`
+  expect tab.stored(:local, "progress/1")
+    == `{"number":1,"moves":[{"drop_coin":["nickel",40]}],"older_moves":0}`
 }
 
 // Each of these is wholly in the window, and overlaps none of the others.

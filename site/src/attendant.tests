@@ -44,7 +44,7 @@ test "the attendant holds a coin at its aim, as on a peek, and then pays for no 
   expect order(tab) == "Owed 25¢, Fallen 25¢, To go 0¢"
   expect text_of(tab, "#speech") == "Exact change with help, so no star and no tip."
   expect text_of(tab, "#queue b") == "25¢ with help" and tab.count(css("#queue .exact")) == 0
-  expect audit(tab) == "$4.00, $2.47, 0¢, 25¢, 0¢, 35¢, $7.07"
+  expect audit(tab) == "$4.00, $2.47, 0¢, 25¢, 40¢, 35¢, $7.47"
 
   wait(2s)
   expect text_of(tab, ".counter hgroup") == "Pip 2 of 8 · Par 1 · 0 drops"
@@ -79,7 +79,7 @@ test "until the order is settled my controls do nothing, and a peek that was sho
   expect text_of(tab, "#queue b") == "25¢ exactly, 7¢ with help" and tab.is_enabled("Peek, 2 left")
   tab.press("down")
   expect tab.stored(:local, "progress/1")
-    == `{"number":1,"moves":[{"drop_coin":["nickel",40]},"peek","show_me",{"drop_coin":["nickel",220]}]}`
+    == `{"number":1,"moves":[{"drop_coin":["nickel",40]},"peek","show_me",{"drop_coin":["nickel",220]}],"older_moves":0}`
 }
 
 test "a customer stays helped after a second chance, and leaving partway counts all the work" {
@@ -127,7 +127,7 @@ test "an excess is charged as usual for a customer who has been shown" {
   expect text_of(tab, "#queue b") == "10¢ over with help" and text_of(tab, "#reserve") == "25¢"
 
   resume_after(tab, 1, [:drop_coin(:nickel, 40), :show_me, :second_chance, :drop_coin(:half, 220)])
-  expect text_of(tab, "#speech").ends_with("too much with help, and your reserve had only 40¢.")
+  expect text_of(tab, "#speech").ends_with("too much with help, and your reserve had only 45¢.")
   expect text_of(tab, ".summary p")
     == "1 of 8 paid exactly, with 0¢ in reserve., 1 second chance used., 1 customer shown."
 }
@@ -143,6 +143,6 @@ test "the attendant can serve everyone, which earns no star and no best" {
   expect text_of(tab, ".summary h2") == "Everyone is served" and tab.count(css(".won")) == 0
   expect text_of(tab, ".summary p")
     == "0 of 8 paid exactly, with 35¢ in reserve., 8 customers shown."
-  expect audit(tab).ends_with("0¢, $1.98, 0¢, 35¢, $7.07") and coins_left(tab) == 10
+  expect audit(tab).ends_with("0¢, $1.98, 40¢, 35¢, $7.47") and coins_left(tab) == 10
   expect tab.stored(:local, "bests") == `{"exact":[[1,0]]}`
 }

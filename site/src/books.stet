@@ -4,8 +4,20 @@ import ./coins { Coin, worth }
 // A customer who gets exact change hands this much back, if they were given that much.
 pub const usual_tip = 5
 
-// How one order went. `charge` came out of the reserve, and `tip` went into it.
-pub data Receipt { owed: Int, paid: Int, charge: Int, tip: Int, is_helped: Bool = false }
+// The house pays this much for a star that's earned in par or fewer drops.
+pub const usual_bonus = 5
+
+// How one order went. `charge` came out of the reserve, and `tip` and `bonus` went into it.
+pub data Receipt {
+  owed: Int,
+  paid: Int,
+  charge: Int,
+  tip: Int,
+  bonus: Int = 0,
+  is_helped: Bool = false,
+  // Whether it's a star that was earned in par or fewer drops.
+  is_in_par: Bool = false,
+}
 
 pub fn Receipt.excess(self) -> Int { @paid - @owed }
 pub fn Receipt.is_exact(self) -> Bool { @paid == @owed }
@@ -13,18 +25,20 @@ pub fn Receipt.has_star(self) -> Bool { @is_exact() and not @is_helped }
 pub fn Receipt.is_covered(self) -> Bool { @charge == @excess() }
 
 // `stock` has the coins left to drop, and `change` those that have fallen for this customer.
-// `paid_out` is what earlier customers kept, and `house` is what the reserve paid for excesses.
+// `paid_out` is what earlier customers kept. `house` pays the bonuses, and is repaid for excesses.
 pub type Books {
   pub readonly stock: List<Coin>,
   pub readonly change: List<Coin> = [],
   pub readonly paid_out: Int = 0,
-  pub readonly house: Int = 0,
+  pub readonly house: Int,
   pub readonly reserve: Int,
 }
   // The total is never kept up by a debt.
   claim @paid_out >= 0 and @house >= 0 and @reserve >= 0
 
-pub fn Books.new(take stock: List<Coin>, reserve: Size) -> Books { Books { stock, reserve } }
+pub fn Books.new(take stock: List<Coin>, reserve: Size, house: Size) -> Books {
+  Books { stock, house, reserve }
+}
 
 pub spec fn Books.cents(self) -> Int {
   worth(@stock) + worth(@change) + @paid_out + @house + @reserve
@@ -44,8 +58,13 @@ pub fn Books.withdraw(edit self, coin: Coin) -> Bool {
 
 pub fn Books.add_change(edit self, fallen: [Coin]) { @change.extend(fallen) }
 
-// Gives the customer all that has fallen, and pays the house back for any excess.
-pub fn Books.settle(edit self, owed: Int, is_helped: Bool = false) -> Receipt {
+// Gives the customer all that has fallen, and settles any excess or bonus with the house.
+pub fn Books.settle(
+  edit self,
+  owed: Int,
+  is_helped: Bool = false,
+  is_within_par: Bool = false,
+) -> Receipt {
   proved require 0 < owed <= worth(@change)
   claim @cents() == old @cents()
   claim result.owed == owed and result.paid == worth(old @change) and result.is_helped == is_helped
@@ -53,31 +72,42 @@ pub fn Books.settle(edit self, owed: Int, is_helped: Bool = false) -> Receipt {
 
   // The excess comes out of the reserve, as far as that goes.
   claim result.charge == min(result.paid - owed, old @reserve)
-  claim @reserve == old @reserve - result.charge + result.tip
+  claim @reserve == old @reserve - result.charge + result.tip + result.bonus
   claim result.tip == if result.paid == owed and not is_helped { min(5, owed) } else { 0 }
 
-  // The house gets just what the reserve lost, and the customer all that fell but the tip.
-  claim @house == old @house + result.charge
+  // The bonus comes out of the house's tray, as far as that goes.
+  claim result.is_in_par == (result.paid == owed and not is_helped and is_within_par)
+  claim result.bonus == if result.is_in_par { min(5, old @house) } else { 0 }
+
+  // The house deals only with the reserve, and the customer gets all that fell but the tip.
+  claim @house == old @house + result.charge - result.bonus
   claim @paid_out == old @paid_out + result.paid - result.tip
 
   // No customer leaves more than a tip short, and the house never gains more than the excess.
   claim @paid_out - old @paid_out >= owed - 5
-  claim 0 <= @house - old @house <= worth(old @change) - owed
+  claim @house - old @house <= worth(old @change) - owed
+
+  // The house loses nothing but one bonus, and never for an excess, for help or for slow work.
+  claim @house >= old @house
+    or (worth(old @change) == owed and not is_helped and is_within_par and @house >= old @house - 5)
 
   // Exact change never costs the player anything, and neither an avalanche nor help ever pays.
   claim if result.paid == owed { @reserve >= old @reserve }
   claim if result.paid == owed and not is_helped {
     @reserve > old @reserve
   } else {
-    result.tip == 0
+    result.tip == 0 and @reserve <= old @reserve
   }
 
   paid = worth(@change)
   charge = min(paid - owed, @reserve)
-  tip = if paid == owed and not is_helped { min(usual_tip, paid) } else { 0 }
+  has_star = paid == owed and not is_helped
+  is_in_par = has_star and is_within_par
+  tip = if has_star { min(usual_tip, paid) } else { 0 }
+  bonus = if is_in_par { min(usual_bonus, @house) } else { 0 }
   @change.clear()
   @paid_out += paid - tip
-  @house += charge
-  @reserve += tip - charge
-  Receipt { owed, paid, charge, tip, is_helped }
+  @house += charge - bonus
+  @reserve += tip + bonus - charge
+  Receipt { owed, paid, charge, tip, bonus, is_helped, is_in_par }
 }

@@ -1,5 +1,5 @@
-fn books_with(change: [Coin]) -> Books {
-  var books = Books([:dime, :penny, :dime], 20)
+fn books_with(change: [Coin], house: Size = 0) -> Books {
+  var books = Books([:dime, :penny, :dime], 20, house)
   books.add_change(change)
   books
 }
@@ -22,6 +22,27 @@ test "a customer who was helped keeps all that fell, and an excess is charged as
   var books = books_with([:quarter, :penny])
   expect not books.settle(owed, is_helped: true).has_star()
   expect (books.reserve, books.house, books.paid_out) == (owed - 6, 26 - owed, 26)
+}
+
+test "a star within par earns a bonus from the house, and the customer keeps as much as ever" {
+  var books = books_with([:quarter, :penny], house: 12)
+  expect books.settle(26, is_within_par: true)
+    == Receipt { owed: 26, paid: 26, charge: 0, tip: 5, bonus: 5, is_in_par: true }
+  expect (books.reserve, books.house, books.paid_out) == (30, 7, 21)
+}
+
+test "there's no bonus for an excess, for help or for going over par" {
+  (owed, is_helped, is_within_par) = each((25, false, true), (26, true, true), (26, false, false))
+  var books = books_with([:quarter, :penny], house: 12)
+  receipt = books.settle(owed, is_helped: is_helped, is_within_par: is_within_par)
+  expect receipt.bonus == 0 and not receipt.is_in_par and books.house == 12 + 26 - owed
+}
+
+test "the house pays a bonus only as far as it can" {
+  house: Size = each(0, 3, 5)
+  var books = books_with([:penny], house: house)
+  expect books.settle(1, is_within_par: true).bonus == house
+  expect (books.reserve, books.house, books.paid_out) == (21 + house, 0, 0)
 }
 
 test "a tip is no more than the customer was given" {

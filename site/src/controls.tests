@@ -37,7 +37,8 @@ test "a press that's dragged across the machine drops where it's let go, and a t
   wait(2s)
   aim(tab, :dime, 300)
   tab.pointer_up()
-  expect tab.stored(:local, "progress/1") == `{"number":1,"moves":[{"drop_coin":["dime",300]}]}`
+  expect tab.stored(:local, "progress/1")
+    == `{"number":1,"moves":[{"drop_coin":["dime",300]}],"older_moves":0}`
 }
 
 test "a finger aims, and the button drops" {
@@ -91,7 +92,8 @@ test "at a rail, the first press of an arrow already moves the coin" {
   tab.press("down")
 
   // A half's radius is 39, so 40 is the first notch that the rail doesn't hold it back from.
-  expect tab.stored(:local, "progress/1") == `{"number":1,"moves":[{"drop_coin":["half",40]}]}`
+  expect tab.stored(:local, "progress/1")
+    == `{"number":1,"moves":[{"drop_coin":["half",40]}],"older_moves":0}`
 }
 
 test "a double click on Keep playing drops no coin" {

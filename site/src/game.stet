@@ -24,6 +24,7 @@ pub type Game {
   pub readonly drops_made: Int = 0,
   // Whether the attendant has been asked to pay that customer.
   pub readonly is_helped: Bool = false,
+  pub readonly opening_house: Int,
   opening_total: Int,
 }
   // The total across the shelf, the trays and the reserve never changes.
@@ -44,7 +45,7 @@ pub type Game {
   claim @receipts.size < customer_count or (@receipts.size == customer_count and @phase is :over(_))
   // The customers' tray and the house's hold just what the receipts say.
   claim @books.paid_out == @receipts.sum(receipt => receipt.paid - receipt.tip)
-  claim @books.house == @receipts.sum(receipt => receipt.charge)
+  claim @books.house == @opening_house + @receipts.sum(receipt => receipt.charge - receipt.bonus)
   // No customer is sent away with less than they were owed having fallen.
   claim every receipt in @receipts { receipt.paid >= receipt.owed }
   // A customer who was helped has that on their receipt, and never tips.
@@ -75,15 +76,23 @@ spec fn has_shortfall(receipts: [Receipt]) -> Bool {
 
 pub spec fn Game.total(self) -> Int { value(@shelf.pieces) + @books.cents() }
 
-pub fn Game.new(take shelf: Shelf, take stock: List<Coin>, reserve: Size, owed: Owed) -> Game {
+pub fn Game.new(
+  take shelf: Shelf,
+  take stock: List<Coin>,
+  reserve: Size,
+  house: Size,
+  owed: Owed,
+) -> Game {
   require shelf.is_still() and not stock.is_empty()
   claim identical(result.shelf, shelf) and result.owed == owed and result.phase == :aiming
-  claim result.books.stock == stock and result.books.reserve == reserve
+  claim result.books.stock == stock
+    and result.books.reserve == reserve
+    and result.books.house == house
   claim result.books.change.is_empty() and result.receipts.is_empty() and result.drops_made == 0
   claim not result.is_helped
 
-  opening_total = shelf.cents() + worth(stock) + reserve
-  Game { shelf, books: Books(stock, reserve), owed, opening_total }
+  opening_total = shelf.cents() + worth(stock) + reserve + house
+  Game { shelf, books: Books(stock, reserve, house), owed, opening_house: house, opening_total }
 }
 
 // Drops a coin from the stock, and starts the wall. Returns false if that isn't allowed now.
@@ -114,8 +123,9 @@ pub fn Game.drop_coin(edit self, coin: Coin, aim: Int) -> Bool {
   true
 }
 
-// Moves the shelf on by one tick, and returns the coins that fell.
-pub fn Game.tick(edit self) -> List<Piece> {
+// Moves the shelf on by one tick, and returns the coins that fell. A star earns a bonus if it took
+// no more drops than `par`, which is 0 if none is on offer.
+pub fn Game.tick(edit self, par: Int) -> List<Piece> {
   claim every piece in result { piece.disk.y > shelf.edge }
   claim identical((@shelf, result), (old @shelf).after_tick())
   claim @owed == old @owed and @books.stock == old @books.stock and @drops_made == old @drops_made
@@ -130,7 +140,10 @@ pub fn Game.tick(edit self) -> List<Piece> {
       and receipt.paid == change
       and receipt.charge == min(change - @owed, old @books.reserve)
       and receipt.tip == (if change == @owed and not @is_helped { min(5, change) } else { 0 })
-      and @books.reserve == max(0, old @books.reserve - (change - @owed)) + receipt.tip
+      and receipt.is_in_par == (change == @owed and not @is_helped and @drops_made <= par)
+      and receipt.bonus == (if receipt.is_in_par { min(5, old @books.house) } else { 0 })
+      and @books.reserve
+        == max(0, old @books.reserve - (change - @owed)) + receipt.tip + receipt.bonus
   } else {
     @receipts == old @receipts
       and worth(@books.change) == change
@@ -149,7 +162,12 @@ pub fn Game.tick(edit self) -> List<Piece> {
   if not @shelf.is_still() { return fallen }
 
   is_paid = worth(@books.change) >= @owed
-  receipt = if is_paid { some(@books.settle(@owed, is_helped: @is_helped)) } else { none }
+  receipt = if is_paid {
+    some(@books.settle(@owed, is_helped: @is_helped, is_within_par: @drops_made <= par))
+  } else {
+    none
+  }
+
   if receipt is some(settled) { @receipts.push(settled) }
   @is_served = receipt is not none
   @phase = phase_at_rest(receipt, @receipts.size, @books.stock.size)
@@ -200,8 +218,8 @@ pub fn Game.after_drop(take self, coin: Coin, aim: Int) -> Game {
   self
 }
 
-pub fn Game.after_tick(take self) -> (Game, List<Piece>) {
-  fallen = @tick()
+pub fn Game.after_tick(take self, par: Int) -> (Game, List<Piece>) {
+  fallen = @tick(par)
   (self, fallen)
 }
 

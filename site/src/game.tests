@@ -7,21 +7,21 @@ fn column_game(owed: Owed, reserve: Size = 20, stock: [Coin] = [:dime, :half, :p
   column.place(:half, (200.0, 197.0))
   column.place(:half, (200.0, 119.0))
   _ = column.finish_stroke()
-  Game(column, stock, reserve, owed)
+  Game(column, stock, reserve, 40, owed)
 }
 
-fn play(edit game: Game, coin: Coin, aim: Int = 200) {
+fn play(edit game: Game, coin: Coin, aim: Int = 200, par: Int = 0) {
   expect game.drop_coin(coin, aim)
-  while game.phase == :pushing { _ = game.tick() }
+  while game.phase == :pushing { _ = game.tick(par) }
 }
 
 test "an order that has been met isn't settled until the shelf stops" {
   var game = column_game(5, reserve: 40)
   expect game.drop_coin(:half, 200)
-  while game.books.change.is_empty() { _ = game.tick() }
+  while game.books.change.is_empty() { _ = game.tick(0) }
   expect game.books.change == [:nickel] and game.receipts.is_empty()
 
-  while game.phase == :pushing { _ = game.tick() }
+  while game.phase == :pushing { _ = game.tick(0) }
   expect game.receipt() == Receipt { owed: 5, paid: 30, charge: 25, tip: 0 }
   expect game.books.reserve == 15 and game.phase == :settled
 }
@@ -34,10 +34,19 @@ test "change builds up over several drops" {
   expect game.receipt() == Receipt { owed: 30, paid: 30, charge: 0, tip: 5 }
 }
 
+test "two drops earn a bonus if par is two or more, and not if it's one or there's none" {
+  (par, bonus) = each((0, 0), (1, 0), (2, 5), (3, 5))
+  var game = column_game(30)
+  play(edit game, :dime, par: par)
+  expect game.books.reserve == 20
+  play(edit game, :penny, par: par)
+  expect (game.books.reserve, game.books.house) == (25 + bonus, 40 - bonus)
+}
+
 test "no coin can be dropped while the wall moves, or before the next customer is called" {
   var game = column_game(5)
   expect game.drop_coin(:dime, 200) and not game.drop_coin(:penny, 200)
-  while game.phase == :pushing { _ = game.tick() }
+  while game.phase == :pushing { _ = game.tick(0) }
   expect not game.drop_coin(:penny, 200)
   expect game.customer() == 0
   game.call_next(25)

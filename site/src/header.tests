@@ -17,7 +17,7 @@ test "starting over asks first, and leaves nothing of the customer who was going
   drop_at(tab, :nickel, 40)
   tab.click("Start over")
   tab.click("Keep playing")
-  expect text_of(tab, "#reserve") == "40¢"
+  expect text_of(tab, "#reserve") == "45¢"
   tab.click("Start over")
   tab.click("Give it up")
   wait(3s)

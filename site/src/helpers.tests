@@ -14,9 +14,13 @@ pub fn open_game(address: Str = "/") -> BrowserTab {
   tab
 }
 
+pub fn save_of(number: Int, moves: List<Move>) -> Text {
+  json.fill(`{"number":?,"moves":?,"older_moves":0}`, number, moves)
+}
+
 // Reloads the page as if the player had made these moves, which is quicker than making them.
 pub fn resume_after(tab: BrowserTab, number: Int, moves: List<Move>) {
-  tab.store(:local, "progress/{number}", "\{\"number\":{number},\"moves\":{json.encode(moves)}}")
+  tab.store(:local, "progress/{number}", save_of(number, moves))
   tab.visit("/?shift={number}")
 }
 

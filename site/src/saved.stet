@@ -6,8 +6,17 @@ import storage
 import widgets/toasts
 import ./shift { Move, Shift, ShiftNumber }
 
-data Progress { number: ShiftNumber = 1, moves: List<Move> = [] }
+data Progress { number: ShiftNumber = 1, moves: List<Move> = [], older_moves: Size? = none }
 Progress is Json { is_saved = true }
+
+// A save from before there were bonuses has no count of its older moves, since they all are.
+fn Progress.older_count(self) -> Size { @older_moves else @moves.size }
+
+fn Progress.holds(self, played: Shift) -> Bool {
+  claim result == (@moves == played.moves and (@older_moves else @moves.size) == played.older_moves)
+
+  @moves == played.moves and @older_count() == played.older_moves
+}
 
 // For each shift, the most customers that have been paid exactly.
 data Bests { exact: Map<Int, Int> = Map() }
@@ -30,7 +39,7 @@ live latest = storage.slot<ShiftNumber?>("latest", none, shows_notice: false)
 live older_save = storage.slot("progress", Progress {})
 
 // The games that the browser has refused to store, which last until the page is closed.
-var unsaved = Map<Int, List<Move>>()
+var unsaved = Map<Int, Progress>()
 
 // A browser has no lock on its storage, so tabs that shared a key could undo each other's saves.
 fn key_of(number: ShiftNumber) -> Text { "progress/{number}" }
@@ -39,19 +48,20 @@ pub proof fn shifts_share_no_key(one: ShiftNumber, other: ShiftNumber) {
   claim (key_of(one) == key_of(other)) == (one == other)
 }
 
-fn read(number: ShiftNumber) -> List<Move> {
-  if @unsaved.get(number) is some(moves) { return moves }
+fn read(number: ShiftNumber) -> Progress {
+  if @unsaved.get(number) is some(progress) { return progress }
   if Storage.get(:local, key_of(number)) is some(text) {
-    return json.try_decode<Progress>(text)?.moves else []
+    return json.try_decode<Progress>(text) else Progress { number }
   }
 
-  if @older_save.value.number == number { @older_save.value.moves } else { [] }
+  if @older_save.value.number == number { @older_save.value } else { Progress { number } }
 }
 
-fn write(number: ShiftNumber, moves: List<Move>) {
+fn write(number: ShiftNumber, moves: List<Move>, older_moves: Size) {
   claim before Storage.set(_, key, _) { key == key_of(number) }
 
-  if Storage.set(:local, key_of(number), json.encode(Progress { number, moves })) {
+  progress = Progress { number, moves, older_moves }
+  if Storage.set(:local, key_of(number), json.encode(progress)) {
     _ = @unsaved.swap_remove(number)
     return
   }
@@ -60,7 +70,7 @@ fn write(number: ShiftNumber, moves: List<Move>) {
     toasts.show("Your changes couldn't be saved on this device.", kind: :error, duration: 0s)
   }
 
-  @unsaved[number] = moves
+  @unsaved[number] = progress
 }
 
 // The shift that the address names, or else the one that was last moved in or reached by a button.
@@ -69,7 +79,10 @@ pub fn resume() -> Shift {
 }
 
 // That shift as it was left, or from its start if it has never been played.
-pub fn open(number: ShiftNumber) -> Shift { shift.replay(number, read(number)) }
+pub fn open(number: ShiftNumber) -> Shift {
+  progress = read(number)
+  shift.replay(number, progress.moves, older_moves: progress.older_count())
+}
 
 fn number_in_address() -> ShiftNumber? { ShiftNumber.of(try router.query("shift")?.to_int()) }
 
@@ -80,25 +93,29 @@ pub fn make_latest(number: ShiftNumber) {
 }
 
 pub fn keep(played: Shift) {
-  claim before write(number, moves) { number == played.number and moves == played.moves }
+  claim before write(number, moves, older_moves) {
+    number == played.number and moves == played.moves and older_moves == played.older_moves
+  }
+
   claim write called
 
-  write(played.number, played.moves)
+  write(played.number, played.moves, played.older_moves)
 }
 
 // Another tab may have saved a different game of this shift, and that one is left alone.
 pub fn discard(played: Shift) {
-  claim before write(number, moves) {
+  claim before write(number, moves, older_moves) {
     number == played.number
       and moves.is_empty()
+      and older_moves == 0
       and last read(number) returned found
-      and found == played.moves
+      and found.holds(played)
   }
 
   claim read(played.number) called
-  claim after read(_) returned found { found != played.moves or write called }
+  claim after read(_) returned found { not found.holds(played) or write called }
 
-  if read(played.number) == played.moves { write(played.number, []) }
+  if read(played.number).holds(played) { write(played.number, [], 0) }
 }
 
 pub fn best(number: Int) -> Int? { @bests.value.exact.get(number) }

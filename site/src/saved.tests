@@ -1,6 +1,6 @@
 import test_tabs { BrowserTab, wait }
 import ./helpers {
-  canvas, drop_at, full_stock, open_game, order, resume_after, stock, text_of, whole_shift,
+  canvas, drop_at, full_stock, open_game, order, resume_after, save_of, stock, text_of, whole_shift,
 }
 
 with test_tabs
@@ -132,7 +132,7 @@ test "no button loses another tab's unfinished shift, and one that leads to it r
   if number > 1 { buttons.push("Previous shift") }
   if moves.size > 1 { buttons.extend(["Try it again", "On to shift {number + 1}"]) }
 
-  unfinished = json.encode(Progress { number: 2, moves: [:drop_coin(:nickel, 220)] })
+  unfinished = save_of(2, [:drop_coin(:nickel, 220)])
   tab = open_game()
   for button in buttons {
     resume_after(tab, number, moves)
@@ -157,7 +157,7 @@ test "looking through the shifts in one tab leaves another's game to be reloaded
 test "a shift that was left during its last push has its result recorded on the way back" {
   tab = open_game()
   resume_after(tab, 1, whole_shift(1, 0))
-  tab.store(:local, "progress/2", json.encode(Progress { number: 2, moves: whole_shift(2, 2) }))
+  tab.store(:local, "progress/2", save_of(2, whole_shift(2, 2)))
   tab.click("On to shift 2")
   expect text_of(tab, ".summary p").starts_with("2 of 8")
   expect finish(tab, 2, 0) == "0, best 2"
@@ -317,7 +317,7 @@ test "Back gives back no help, and records an ending that was reached since the 
 
   // This is what's saved if the last of these drops is left in mid-push.
   moves: List<Move> = [:drop_coin(:half, 220), :second_chance, :peek] + whole_shift(1, 2)
-  tab.store(:local, "progress/1", json.encode(Progress { number: 1, moves }))
+  tab.store(:local, "progress/1", save_of(1, moves))
   tab.back()
   expect tab.is_enabled("Again ×2") and tab.is_disabled("Peek, 2 left")
   expect text_of(tab, ".summary p").starts_with("4 of 8")

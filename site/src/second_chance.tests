@@ -6,10 +6,10 @@ import ./helpers {
 
 with test_tabs
 
-fn expect_opening(tab: BrowserTab) {
+fn expect_opening(tab: BrowserTab, accounts: Str = "$4.00, $2.72, 0¢, 0¢, 40¢, 35¢, $7.47") {
   expect text_of(tab, ".counter hgroup") == "Mrs. Abara 1 of 8 · Par 1 · 0 drops"
   expect order(tab) == "Owed 25¢, Fallen 0¢, To go 25¢" and stock(tab) == full_stock
-  expect audit(tab) == "$4.00, $2.72, 0¢, 0¢, 0¢, 35¢, $7.07" and text_of(tab, "#queue b") == ""
+  expect audit(tab) == accounts and text_of(tab, "#queue b") == ""
 }
 
 test "a second chance puts the coins back and ends a peek, which stays spent" {
@@ -77,7 +77,7 @@ test "the summary's second chance reopens the game, is saved, and leaves the bes
   for _ in 0..2 {
     expect text_of(tab, ".counter hgroup") == "Pip 2 of 8 · Par 2 · 0 drops"
     expect order(tab) == "Owed 7¢, Fallen 0¢, To go 7¢" and stock(tab) == "×7 ×5 ×6 ×3 ×2"
-    expect audit(tab) == "$3.80, $2.67, 0¢, 20¢, 0¢, 40¢, $7.07"
+    expect audit(tab) == "$3.80, $2.67, 0¢, 20¢, 35¢, 45¢, $7.47"
     expect text_of(tab, "#queue .exact") == "25¢ exactly"
     expect tab.is_disabled("Again ×2") and tab.count(css(".summary")) == 0
     tab.reload()
@@ -116,7 +116,7 @@ test "eight stars aren't a perfect shift after a second chance" {
   resume_after(tab, 1, [:drop_coin(:nickel, 220), :second_chance] + whole_shift(1, 8))
   expect text_of(tab, ".summary h2") == "Everyone is served" and tab.count(css(".won")) == 8
   expect text_of(tab, ".summary p")
-    == "8 of 8 paid exactly, with 75¢ in reserve., 1 second chance used."
+    == "8 of 8 paid exactly, with $1.15 in reserve., 1 second chance used."
 }
 
 test "a game that was saved before there were second chances has all three" {
@@ -125,5 +125,5 @@ test "a game that was saved before there were second chances has all three" {
   tab.reload()
   expect order(tab) == "Owed 7¢, Fallen 0¢, To go 7¢" and tab.is_enabled("Peek, 2 left")
   tab.click("Again ×3")
-  expect_opening(tab)
+  expect_opening(tab, accounts: "$4.00, $2.72, 0¢, 0¢, 0¢, 35¢, $7.07")
 }

@@ -1,13 +1,17 @@
 // A shift is one game, dealt from its number. Its list of moves is enough to play it again.
 import json { Json }
+import ./books { usual_bonus }
 import ./coins { Coin, worth }
 import ./dealer
-import ./game { Game }
+import ./game { Game, customer_count }
 import ./shelf { Aim, Piece }
 
 pub const opening_reserve = 35
 pub const peeks_per_shift = 3
 pub const chances_per_shift = 3
+
+// No money is ever made, so the house brings enough to pay a bonus for every customer.
+pub const opening_house = customer_count * usual_bonus
 
 pub type ShiftNumber = Int where 1 <= it <= 9999
 
@@ -18,9 +22,10 @@ pub Move is Json
 // the mark of any help that they've had.
 data Checkpoint { game: Game, order: dealer.Order }
 
-// What the reserve must hold, if it began at 35¢ and only tips and charges have changed it.
+// What the reserve must hold, if it began at 35¢ and only tips, bonuses and charges have changed
+// it.
 spec fn earned_reserve(game: Game) -> Int {
-  35 + game.receipts.sum(receipt => receipt.tip - receipt.charge)
+  35 + game.receipts.sum(receipt => receipt.tip + receipt.bonus - receipt.charge)
 }
 
 // `start` is from before the first drop for the customer of `game`'s latest drop, and has all the
@@ -49,12 +54,14 @@ pub type Shift {
   pub readonly game: Game,
   pub readonly order: dealer.Order,
   pub readonly moves: List<Move> = [],
+  // How many of the first moves were made before there were bonuses, and so earn none.
+  pub readonly older_moves: Size,
   // This is for the customer of the latest drop. A second chance uses it up.
   checkpoint: Checkpoint? = none,
 }
   // The par that's shown belongs to the order that's being paid.
   claim @game.owed == @order.owed
-  // The reserve starts at 35¢, and nothing but tips and charges changes it.
+  // The reserve starts at 35¢, and nothing but tips, bonuses and charges changes it.
   claim @game.books.reserve == earned_reserve(@game)
   // Every coin that has left the stock is in the list of moves, which is what gets saved. With
   // help, the stock changes only by a move, or by the attendant whom the latest move called.
@@ -76,7 +83,9 @@ pub type Shift {
   // A customer who has just been shown and has no drop yet is about to get the attendant's.
   claim if @game.is_helped and @game.drops_made == 0 and @checkpoint is not none { @is_attended() }
   claim every method {
-    @number == old @number and @game.total() == old @game.total()
+    @number == old @number
+      and @older_moves == old @older_moves
+      and @game.total() == old @game.total()
   }
   // Going back never makes a customer who was shown count as one who wasn't.
   claim every method {
@@ -91,14 +100,17 @@ table opening_count(coin: Coin) -> Size {
   :half    => 2
 }
 
-pub fn Shift.new(number: ShiftNumber) -> Shift {
-  claim result.number == number and result.moves.is_empty()
+pub fn Shift.new(number: ShiftNumber, older_moves: Size = 0) -> Shift {
+  claim result.number == number and result.moves.is_empty() and result.older_moves == older_moves
   claim result.game.phase == :aiming and result.game.receipts.is_empty()
 
   dealt = dealer.crowded_shelf(number)
   stock = Coin.all.flat_map(coin => List.filled(opening_count(coin), coin))
   order = dealer.order(dealt, stock, number, 0)
-  Shift { number, game: Game(dealt, stock, opening_reserve, order.owed), order }
+
+  // A game from before there were bonuses has to keep the total that it began with.
+  house: Size = if older_moves == 0 { opening_house } else { 0 }
+  Shift { number, game: Game(dealt, stock, opening_reserve, house, order.owed), order, older_moves }
 }
 
 // Returns false, and changes nothing, if the move isn't allowed now.
@@ -228,7 +240,7 @@ spec fn Shift.checkpoint_after_drop(self) -> Checkpoint? {
 }
 
 pub fn Shift.tick(edit self) -> List<Piece> {
-  claim identical((@game, result), (old @game).after_tick())
+  claim identical((@game, result), (old @game).after_tick(old @par_for_bonus()))
   claim identical(self, Shift { ..old self, game: @game })
 
   // The attendant stops only by paying exactly, in par, for no star and no change in the reserve.
@@ -243,7 +255,11 @@ pub fn Shift.tick(edit self) -> List<Piece> {
   // The attendant is never stranded by the end of the shift.
   claim if @is_attended() { @game.phase is :aiming | :pushing }
 
-  @game.tick()
+  @game.tick(@par_for_bonus())
+}
+
+fn Shift.par_for_bonus(self) -> Int {
+  if @moves.size > @older_moves { @order.drops.size } else { 0 }
 }
 
 pub fn Shift.call_next(edit self) {
@@ -276,10 +292,11 @@ pub fn Shift.skip_ahead(edit self) {
   @call_next()
 }
 
-pub fn replay(number: ShiftNumber, moves: [Move]) -> Shift {
+pub fn replay(number: ShiftNumber, moves: [Move], older_moves: Size = 0) -> Shift {
+  claim result.older_moves == older_moves
   claim result.number == number and result.game.phase is :aiming | :over(_)
 
-  var replayed = Shift(number)
+  var replayed = Shift(number, older_moves: older_moves)
   for move in moves {
     if replayed.play(move) { replayed.skip_ahead() }
   }

@@ -73,7 +73,7 @@ test "there are three peeks, and each lasts for one drop" {
   expect played.game.phase == :aiming and not played.play(:peek)
 }
 
-test "the dealer's own drops pay all eight customers exactly" {
+test "the dealer's own drops pay all eight customers exactly, and the house has a bonus for each" {
   set_time_limit(120s)
   var played = Shift(each(1..=20))
   while played.game.phase == :aiming {
@@ -87,6 +87,7 @@ test "the dealer's own drops pay all eight customers exactly" {
   }
 
   expect played.game.phase == :over(:all_served)
+  expect played.game.receipts.all(receipt => receipt.bonus == 5) and played.game.books.house == 0
 }
 
 test "however the shift has gone so far, the next order can be paid in par" (

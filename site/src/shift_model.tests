@@ -6,16 +6,18 @@ import ./dealer
 import ./shelf { Shelf, landing, value }
 import ./shift { Move, Shift, ShiftNumber, replay }
 
-// All that a second chance puts back. `stars` has an entry for each customer who has been served.
+// All that a second chance puts back. `stars` and `in_par` have an entry for each customer served.
 data Floor {
   pile: Shelf,
   stock: List<Coin>,
   order: dealer.Order,
   change: Int = 0,
   kept: Int = 0,
-  house: Int = 0,
+  drops: Int = 0,
+  house: Int = 40,
   reserve: Int = 35,
   stars: List<Bool> = [],
+  in_par: List<Bool> = [],
   is_over: Bool = false,
 }
 
@@ -40,6 +42,7 @@ fn Model.drop_coin(edit self, coin: Coin, aim: Int) {
   _ = floor.stock.remove(floor.stock.find(coin) else panic("that coin has run out"))
   floor.pile.place(coin, landing(coin, aim))
   floor.change += value(floor.pile.finish_stroke())
+  floor.drops += 1
   floor.is_over = floor.stock.is_empty()
   if floor.change < floor.order.owed { return }
 
@@ -52,7 +55,17 @@ fn Model.drop_coin(edit self, coin: Coin, aim: Int) {
   floor.house += min(excess, floor.reserve)
   floor.reserve = max(0, floor.reserve - excess) + tip
   floor.change = 0
+
+  is_in_par =
+    has_star and not floor.order.drops.is_empty() and floor.drops <= floor.order.drops.size
+  floor.in_par.push(is_in_par)
+  if is_in_par {
+    floor.house -= 5
+    floor.reserve += 5
+  }
+
   if not floor.is_over {
+    floor.drops = 0
     floor.order = dealer.order(floor.pile, floor.stock, @number, floor.stars.size)
   }
 }
@@ -94,6 +107,8 @@ fn expect_alike(played: Shift, model: Model) {
   expect (worth(game.books.change), game.books.paid_out, game.books.house, game.books.reserve)
     == (floor.change, floor.kept, floor.house, floor.reserve)
   expect game.receipts.map(receipt => receipt.has_star()) == floor.stars
+  expect game.receipts.map(receipt => receipt.is_in_par) == floor.in_par
+  expect game.drops_made == floor.drops
   expect game.helped_count() == model.shown.size
   expect (played.chances_left(), played.peeks_left(), played.is_peeking())
     == (model.chances, model.peeks, model.is_peeking)

@@ -36,8 +36,8 @@ test "a perfect shift earns eight stars, and stays the best after a bad one" {
   tab = open_game()
   play_perfectly(tab)
   expect text_of(tab, ".summary h2") == "A perfect shift!" and tab.count(css(".won")) == 8
-  expect text_of(tab, ".summary p") == "8 of 8 paid exactly, with 75¢ in reserve."
-  expect text_of(tab, ".total dd") == "$7.07" and tab.is_disabled("Drop")
+  expect text_of(tab, ".summary p") == "8 of 8 paid exactly, with $1.15 in reserve."
+  expect text_of(tab, ".total dd") == "$7.47" and tab.is_disabled("Drop")
 
   tab.click("Try it again")
   expect stock(tab) == full_stock and order(tab) == "Owed 25¢, Fallen 0¢, To go 25¢"
@@ -81,15 +81,15 @@ test "serving everyone with some overpaid isn't a perfect shift" {
   tab = open_game()
   resume_after(tab, 2, whole_shift(2, 5))
   expect text_of(tab, ".summary h2") == "Everyone is served" and tab.count(css(".won")) == 6
-  expect text_of(tab, ".summary p") == "6 of 8 paid exactly, with 35¢ in reserve."
+  expect text_of(tab, ".summary p") == "6 of 8 paid exactly, with 60¢ in reserve."
 }
 
 test "a broken reserve pays what it has, and leaving the ended shift needs no asking" {
   tab = open_game()
   resume_after(tab, 1, whole_shift(1, 2))
   expect order(tab) == "Owed 25¢, Fallen 76¢, Over 51¢"
-  expect text_of(tab, "#speech") == "51¢ too much, and your reserve had only 29¢."
-  expect text_of(tab, "#reserve") == "0¢" and text_of(tab, ".total dd") == "$7.07"
+  expect text_of(tab, "#speech") == "51¢ too much, and your reserve had only 49¢."
+  expect text_of(tab, "#reserve") == "0¢" and text_of(tab, ".total dd") == "$7.47"
 
   tab.click("Next shift")
   expect text_of(tab, "#shift") == "Shift 2"
