@@ -23,5 +23,5 @@ test "a tip moves from the customer to the reserve, and a bonus from the house" 
   wait(3s)
   expect text_of(tab, "#audit dd") == "$3.80, $2.67, 0¢, 20¢, 35¢, 45¢, $7.47"
   expect text_of(tab, "#reserve") == "45¢"
-  expect text_of(tab, "#queue b") == "25¢ exactly" and text_of(tab, "#queue .current") == "Pip"
+  expect text_of(tab, "#queue b") == "25¢ in par" and text_of(tab, "#queue .current") == "Pip"
 }

@@ -1,7 +1,9 @@
 import test_tabs { BoundingBox, BrowserTab, css, open_blank_tab, wait }
+import ./coins { Coin }
 import ./helpers {
   aim, canvas, drop_at, full_stock, open_game, order, resume_after, stock, text_of, whole_shift,
 }
+import ./shelf { Aim }
 import ./shift { Move }
 
 with test_tabs
@@ -25,10 +27,10 @@ test "no key drops a coin while the instructions are open" {
   expect stock(tab) != full_stock
 }
 
-test "the instructions explain both kinds of help, and their keys" {
+test "the instructions explain the bonus, both kinds of help and their keys" {
   tab = open_game()
   tab.click("How to play")
-  expect text_of(tab, ".help p b") == "Peek, Par, Again, Show me"
+  expect text_of(tab, ".help p b") == "Peek, Par, bonus, Again, Show me"
   tab.click("Keys")
   expect text_of(tab, ".help dt").contains("Peek, Again, Show me")
 }
@@ -123,7 +125,7 @@ fn open_fullest_summary(tab: BrowserTab, moves: List<Move>) {
   resume_after(tab, 9998, [:show_me, :second_chance] + moves)
   tab.set_frame_rate(4)
   expect tab.is_visible("Your best on this shift is 8.")
-  expect tab.count(css(".summary p")) == 4 and tab.count(css(".summary button")) == 3
+  expect tab.count(css(".summary p")) == 5 and tab.count(css(".summary button")) == 3
 }
 
 test "the summary and its buttons are in view, in any window that's wider than it's tall" {
@@ -134,11 +136,21 @@ test "the summary and its buttons are in view, in any window that's wider than i
   expect_fit_in_wide_windows(tab, [".summary"])
 }
 
+// One customer is paid in par, and a later one who has been shown breaks the reserve.
+fn wordiest_ending() -> List<Move> {
+  coins: List<Coin> =
+    [:nickel, :dime, :half, :half] + List.filled(3, :quarter) + List.filled(4, :dime)
+  aims: List<Aim> = [255, 350, 140, 100, 160, 120, 80, 60, 380, 420, 220]
+  [Move.show_me]
+    + List.filled_by(aims.size, i => Move.drop_coin(coins[i], aims[i]))
+    + [:show_me, :second_chance, :drop_coin(:dime, 320), :drop_coin(:nickel, 80)]
+}
+
 test "so are the longest headline and the longest verdict, with a touch screen's larger buttons" {
   set_time_limit(3m)
   tab = open_blank_tab()
   tab.add_touch_screen()
-  open_fullest_summary(tab, [:show_me, :show_me, :second_chance, :drop_coin(:half, 140)])
+  open_fullest_summary(tab, wordiest_ending())
   expect text_of(tab, ".summary h2") == "Your reserve is gone"
   expect text_of(tab, "#speech").contains("too much with help, and your reserve had only")
   expect_fit_in_wide_windows(tab, [".summary"])

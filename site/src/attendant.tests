@@ -76,7 +76,7 @@ test "until the order is settled my controls do nothing, and a peek that was sho
 
   wait(4s)
   tab.key_repeat("s")
-  expect text_of(tab, "#queue b") == "25¢ exactly, 7¢ with help" and tab.is_enabled("Peek, 2 left")
+  expect text_of(tab, "#queue b") == "25¢ in par, 7¢ with help" and tab.is_enabled("Peek, 2 left")
   tab.press("down")
   expect tab.stored(:local, "progress/1")
     == `{"number":1,"moves":[{"drop_coin":["nickel",40]},"peek","show_me",{"drop_coin":["nickel",220]}],"older_moves":0}`
@@ -116,7 +116,7 @@ test "starting over sends the attendant away" {
   wait(3s)
   expect stock(tab) == full_stock
   drop_at(tab, :nickel, 40)
-  expect text_of(tab, "#speech") == "Exact change! You get a 5¢ tip."
+  expect text_of(tab, "#speech") == "Exact change in par! You get a 5¢ tip and a 5¢ bonus."
 }
 
 test "an excess is charged as usual for a customer who has been shown" {
@@ -129,7 +129,7 @@ test "an excess is charged as usual for a customer who has been shown" {
   resume_after(tab, 1, [:drop_coin(:nickel, 40), :show_me, :second_chance, :drop_coin(:half, 220)])
   expect text_of(tab, "#speech").ends_with("too much with help, and your reserve had only 45¢.")
   expect text_of(tab, ".summary p")
-    == "1 of 8 paid exactly, with 0¢ in reserve., 1 second chance used., 1 customer shown."
+    == "1 of 8 paid exactly, with 0¢ in reserve., 1 paid in par., 1 second chance used., 1 customer shown."
 }
 
 test "the attendant can serve everyone, which earns no star and no best" {

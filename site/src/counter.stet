@@ -55,7 +55,13 @@ fn mood_after(receipt: Receipt?) -> Mood {
 }
 
 fn verdict(receipt: Receipt) -> Text {
-  if receipt.has_star() { return "Exact change! You get a {money(receipt.tip)} tip." }
+  tip = "You get a {money(receipt.tip)} tip"
+  if receipt.bonus > 0 {
+    return "Exact change in par! {tip} and a {money(receipt.bonus)} bonus."
+  }
+
+  if receipt.is_in_par { return "Exact change in par! {tip}, but the house is empty." }
+  if receipt.has_star() { return "Exact change! {tip}." }
   if receipt.is_exact() { return "Exact change with help, so no star and no tip." }
   help = if receipt.is_helped { " with help" } else { "" }
   if receipt.is_covered() {

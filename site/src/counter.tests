@@ -11,7 +11,7 @@ test "exact change pleases a customer, and the next one finds the tray empty" {
   expect order(tab) == "Owed 25¢, Fallen 0¢, To go 25¢"
   drop_at(tab, :nickel, 40)
   expect order(tab) == "Owed 25¢, Fallen 25¢, To go 0¢"
-  expect text_of(tab, "#speech") == "Exact change! You get a 5¢ tip."
+  expect text_of(tab, "#speech") == "Exact change in par! You get a 5¢ tip and a 5¢ bonus."
   expect tab.is_visible(role(:img, "Mrs. Abara, pleased")) and tab.is_disabled("Drop")
   gold = tab.color_at(canvas, 300.0, 549.0)
   expect gold.r > 200 and gold.g > 160 and gold.b < 110

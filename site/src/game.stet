@@ -254,6 +254,8 @@ pub fn Game.stars(self) -> Size {
   @receipts.count(receipt => receipt.has_star())
 }
 
+pub fn Game.in_par_count(self) -> Size { @receipts.count(receipt => receipt.is_in_par) }
+
 // Whether the customer at this place in the queue has been shown.
 pub spec fn Game.was_helped(self, place: Int) -> Bool {
   @receipts.get(place)?.is_helped else (place == @receipts.size and @is_helped and not @is_served)

@@ -1,7 +1,7 @@
 // How to play: a few lines that always show, and the rest in a dialog.
 import widgets/dialog
 import widgets/shortcuts
-import ./books { usual_tip }
+import ./books { usual_bonus, usual_tip }
 import ./coins { money }
 import ./controls
 import ./game { customer_count }
@@ -42,14 +42,19 @@ pub view Help(on.close) {
         " is the number of drops that the attendant takes to pay an order exactly."
       </p>
       <p>
+        "Your drops are counted beside the par. Earn a star in par or fewer, and the house pays a "
+        <b>"bonus"</b>
+        " of {money(usual_bonus)} into your reserve, on top of the tip. An order with no par has none."
+      </p>
+      <p>
         <b>"Again"</b>
         " is a second chance, and a game has {chances_per_shift}. It goes back to when the customer of "
-        "the latest drop stepped up, even if the shift has ended. Spent peeks stay spent."
+        "the latest drop stepped up, even if the shift has ended. It takes back any tip and bonus, but spent peeks stay spent."
       </p>
       <p>
         <b>"Show me"</b>
         " has the attendant pay an order with your coins, if none has been dropped for it yet. "
-        "That customer then earns no star and no tip, even after a second chance."
+        "That customer then earns no star, tip or bonus, even after a second chance."
       </p>
       <details>
         <summary>"Keys"</summary>

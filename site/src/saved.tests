@@ -64,7 +64,7 @@ test "each shift has its own best result, which only a better one replaces" {
 test "a shift that's given up sets no best" {
   tab = open_game()
   drop_at(tab, :nickel, 40)
-  expect text_of(tab, "#queue b") == "25¢ exactly"
+  expect text_of(tab, "#queue b") == "25¢ in par"
   tab.click("Start over")
   tab.click("Give it up")
   expect finish(tab, 1, 0) == "0"

@@ -34,8 +34,8 @@ test "a second chance puts the coins back and ends a peek, which stays spent" {
   expect tab.is_disabled("Again ×2")
 
   drop_at(tab, :nickel, 40)
-  expect text_of(tab, "#speech") == "Exact change! You get a 5¢ tip."
-  expect text_of(tab, "#queue .exact") == "25¢ exactly"
+  expect text_of(tab, "#speech") == "Exact change in par! You get a 5¢ tip and a 5¢ bonus."
+  expect text_of(tab, "#queue .exact") == "25¢ in par"
 }
 
 test "a second chance brings a customer back, during their verdict or after it" {
@@ -78,7 +78,7 @@ test "the summary's second chance reopens the game, is saved, and leaves the bes
     expect text_of(tab, ".counter hgroup") == "Pip 2 of 8 · Par 2 · 0 drops"
     expect order(tab) == "Owed 7¢, Fallen 0¢, To go 7¢" and stock(tab) == "×7 ×5 ×6 ×3 ×2"
     expect audit(tab) == "$3.80, $2.67, 0¢, 20¢, 35¢, 45¢, $7.47"
-    expect text_of(tab, "#queue .exact") == "25¢ exactly"
+    expect text_of(tab, "#queue .exact") == "25¢ in par"
     expect tab.is_disabled("Again ×2") and tab.count(css(".summary")) == 0
     tab.reload()
   }
@@ -116,7 +116,7 @@ test "eight stars aren't a perfect shift after a second chance" {
   resume_after(tab, 1, [:drop_coin(:nickel, 220), :second_chance] + whole_shift(1, 8))
   expect text_of(tab, ".summary h2") == "Everyone is served" and tab.count(css(".won")) == 8
   expect text_of(tab, ".summary p")
-    == "8 of 8 paid exactly, with $1.15 in reserve., 1 second chance used."
+    == "8 of 8 paid exactly, with $1.15 in reserve., 8 paid in par., 1 second chance used."
 }
 
 test "a game that was saved before there were second chances has all three" {

@@ -1,10 +1,10 @@
 .summary {
   position: absolute;
-  inset: 6% 9% auto;
+  inset: 4% 9% auto;
   display: grid;
   justify-items: center;
-  gap: 10px;
-  padding: 26px 14px;
+  gap: 8px;
+  padding: 18px 14px;
   border: 2px solid var(--brass);
   border-radius: 18px;
   background: #1d1114f2;

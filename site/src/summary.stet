@@ -15,6 +15,7 @@ table headline(ending: Ending, is_perfect: Bool) -> Str {
 pub view Summary(ending: Ending) {
   live number = play.current.number
   live exact = play.current.game.stars()
+  live in_par = play.current.game.in_par_count()
   live chances = play.current.chances_used()
   live shown = play.current.game.helped_count()
 
@@ -29,6 +30,7 @@ pub view Summary(ending: Ending) {
       <p>
         "{@exact} of {customer_count} paid exactly, with {money(play.current.game.books.reserve)} in reserve."
       </p>
+      if @in_par > 0 { <p>"{@in_par} paid in par."</p> }
       if @chances > 0 {
         <p>"{@chances.with_noun("second chance", "second chances")} used."</p>
       }

@@ -36,7 +36,7 @@ test "a perfect shift earns eight stars, and stays the best after a bad one" {
   tab = open_game()
   play_perfectly(tab)
   expect text_of(tab, ".summary h2") == "A perfect shift!" and tab.count(css(".won")) == 8
-  expect text_of(tab, ".summary p") == "8 of 8 paid exactly, with $1.15 in reserve."
+  expect text_of(tab, ".summary p") == "8 of 8 paid exactly, with $1.15 in reserve., 8 paid in par."
   expect text_of(tab, ".total dd") == "$7.47" and tab.is_disabled("Drop")
 
   tab.click("Try it again")
@@ -56,7 +56,7 @@ test "an order that was overpaid earns no star, even though the reserve covered 
   drop_at(tab, :nickel, 80)
   cause_avalanches(tab)
   outcomes = tab.texts(css("#queue b"))
-  exact = outcomes.count(outcome => outcome.ends_with("exactly"))
+  exact = outcomes.count(outcome => outcome.ends_with("exactly") or outcome.ends_with("in par"))
   expect outcomes[0] == "1¢ over" and tab.count(css(".won")) == exact
   expect text_of(tab, ".summary p").starts_with("{exact} of 8 paid exactly")
 }
@@ -81,7 +81,7 @@ test "serving everyone with some overpaid isn't a perfect shift" {
   tab = open_game()
   resume_after(tab, 2, whole_shift(2, 5))
   expect text_of(tab, ".summary h2") == "Everyone is served" and tab.count(css(".won")) == 6
-  expect text_of(tab, ".summary p") == "6 of 8 paid exactly, with 60¢ in reserve."
+  expect text_of(tab, ".summary p") == "6 of 8 paid exactly, with 60¢ in reserve., 5 paid in par."
 }
 
 test "a broken reserve pays what it has, and leaving the ended shift needs no asking" {
