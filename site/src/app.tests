@@ -71,6 +71,8 @@ test "on a phone that's held sideways, a coin can be aimed and dropped without s
     == `{"number":1,"moves":[{"drop_coin":["nickel",40]}],"older_moves":0}`
 }
 
+const counter_parts: List<Str> = [".portrait", ".counter hgroup", "#order dd", "#speech"]
+
 // Each of these is wholly in the window, and overlaps none of the others.
 fn expect_in_view(tab: BrowserTab, width: Int, height: Int, selectors: [Str]) {
   screen = BoundingBox { x: 0.0, y: 0.0, width: F64(width), height: F64(height) }
@@ -96,10 +98,11 @@ fn expect_fit_in_wide_windows(tab: BrowserTab, machine: [Str]) {
     for height in [375, 390, 519, 520, 619, 620, 650, width - 1] {
       tab.resize(width, height)
       reserve = if tab.is_visible(css(".phone-reserve")) { ".phone-reserve" } else { "#reserve" }
-      figures = ["h1, header button, #shift", ".counter hgroup, #order dd, #speech", reserve]
+      figures = counter_parts + ["h1, header button, #shift", reserve]
       expect_in_view(tab, width, height, machine + figures + [".controls button"])
       expect not tab.overflows_horizontally(css("html"))
       expect not tab.overflows_horizontally(css(".counter"))
+      expect not tab.overflows_horizontally(css(".counter hgroup"))
       expect not tab.overflows_horizontally(css(".controls"))
 
       // The picture keeps its shape, and is no smaller than on a small upright phone.
@@ -171,17 +174,64 @@ test "after two halves down the middle, all of the summary's buttons are in the 
   expect_in_view(tab, width, height, ["header button", ".summary button", ".controls button"])
 }
 
-// The widths lie on both sides of each point where the buttons' layout changes.
+// The widths lie on both sides of each point where the buttons or the counter change their layout.
+fn expect_fit_in_upright_windows(tab: BrowserTab, machine: [Str]) {
+  phones = [(320, 720), (360, 740), (389, 800), (390, 800)]
+  for (width, height) in phones[..] + [(480, 820), (481, 765), (567, 850), (768, 850)] {
+    tab.resize(width, height)
+    expect_in_view(tab, width, height, machine + counter_parts + [".controls button"])
+    for part in ["html", ".counter hgroup", ".controls", ".again", ".show-me", ".peek", ".drop"] {
+      expect not tab.overflows_horizontally(css(part))
+    }
+  }
+}
+
 test "in an upright window, the help and the fullest summary are in view with Peek and Drop" {
   set_time_limit(2m)
   tab = open_blank_tab()
   if each(false, true) { tab.add_touch_screen() }
-  open_fullest_summary(tab, whole_shift(9998, 6))
-  for (width, height) in [(320, 720), (360, 740), (480, 820), (481, 765), (567, 850), (768, 850)] {
+  open_fullest_summary(tab, each(whole_shift(9998, 6), wordiest_ending()))
+  expect_fit_in_upright_windows(tab, [".summary"])
+}
+
+test "the bonus's verdict and the fullest reserve fit in every window" {
+  set_time_limit(3m)
+  tab = open_blank_tab()
+  tab.add_touch_screen()
+  resume_after(tab, 9998, whole_shift(9998, 8))
+  tab.set_frame_rate(4)
+  expect text_of(tab, "#speech").ends_with("bonus.")
+    and text_of(tab, "#reserve").starts_with("$1.1")
+  expect_fit_in_wide_windows(tab, [".summary"])
+  expect_fit_in_upright_windows(tab, [".summary"])
+}
+
+test "so does the count of a customer who has been shown and has the longest name" {
+  set_time_limit(3m)
+  tab = open_blank_tab()
+  tab.add_touch_screen()
+  resume_after(tab, 3, [:show_me, :second_chance])
+  tab.set_frame_rate(4)
+  expect text_of(tab, ".counter hgroup") == "Great Zoltan 1 of 8 · Par 1 · 0 drops · with help"
+  expect_fit_in_wide_windows(tab, ["canvas"])
+  expect_fit_in_upright_windows(tab, ["canvas"])
+}
+
+test "the summary of a bonus fits, and so does the count after going back from the attendant" {
+  set_time_limit(2m)
+  (number, moves, machine): (Int, List<Move>, Str) = each(
+    (
+      2,
+      [:drop_coin(:half, 360), :drop_coin(:nickel, 220), :drop_coin(:half, 400)],
+      ".summary button",
+    ),
+    (1, [:drop_coin(:half, 20), :show_me, :second_chance], "canvas"),
+  )
+
+  tab = open_game()
+  resume_after(tab, number, moves)
+  for (width, height) in [(667, 375), (390, 800), (1280, 800)] {
     tab.resize(width, height)
-    expect_in_view(tab, width, height, [".summary", ".controls button"])
-    for part in ["html", ".controls", ".again", ".show-me", ".peek", ".drop"] {
-      expect not tab.overflows_horizontally(css(part))
-    }
+    expect_in_view(tab, width, height, counter_parts + [machine])
   }
 }

@@ -17,6 +17,7 @@
 
 h2 { margin: 0; font-size: 1.35rem }
 hgroup p, dt { margin: 0; color: #735a48; font-size: 0.85rem }
+hgroup span { white-space: nowrap }
 
 dl { display: grid; grid-template-columns: 1fr 1fr; gap: 10px 0; margin: 0 }
 dl > div { display: block }
@@ -46,12 +47,18 @@ dd { margin: 0; font: bold 1.6rem/1.15 var(--font-heading) }
   from { opacity: 0; translate: -40px 0 }
 }
 
+/* This leaves room for a second line of the count, above the longest verdict. */
+@media (max-height: 679px) {
+  .portrait { width: 126px }
+}
+
 @media (max-width: 940px), (orientation: landscape) and (max-height: 619px) {
   .counter { grid-template-columns: 46px 1fr auto; align-items: center; gap: 6px 8px; padding: 10px }
   .portrait { width: 46px }
   hgroup { text-align: start }
   h2 { font-size: 0.9rem }
   hgroup p, dt { font-size: 0.72rem }
+  hgroup p { line-height: 1.15 }
   dl { display: flex; align-items: start; gap: 10px }
   dd { font-size: 1.1rem; line-height: 1.7rem }
   .owed { padding: 0; border: 0 }
@@ -59,7 +66,8 @@ dd { margin: 0; font: bold 1.6rem/1.15 var(--font-heading) }
   #speech { grid-column: 1 / -1; min-height: 2.2em; font-size: 0.8rem }
 }
 
-@media (orientation: landscape) and (min-width: 560px) and ((max-width: 940px) or (max-height: 619px)) {
+/* Where the counter is narrowest, the portrait moves down to leave the count more room. */
+@media (max-width: 389px), (orientation: landscape) and (min-width: 560px) and ((max-width: 940px) or (max-height: 619px)) {
   .counter {
     grid-template: "name name order" "portrait speech speech" / 40px 1fr auto;
     gap: 4px 8px;

@@ -21,8 +21,8 @@ pub view Counter() {
       <p>
         "{@place + 1} of {customer_count}"
         if @par > 0 { " · Par {@par}" }
-        " · {play.current.game.drops_made.with_noun("drop", "drops")}"
-        if play.current.game.is_helped { " · with help" }
+        " · " <span>{play.current.game.drops_made.with_noun("drop", "drops")}</span>
+        if play.current.game.is_helped { " · " <span>"with help"</span> }
       </p>
     </hgroup>
     <dl id="order">
