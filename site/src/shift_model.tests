@@ -14,7 +14,7 @@ data Floor {
   change: Int = 0,
   kept: Int = 0,
   drops: Int = 0,
-  house: Int = 40,
+  house: Int,
   reserve: Int = 35,
   stars: List<Bool> = [],
   in_par: List<Bool> = [],
@@ -25,6 +25,7 @@ data Floor {
 data Model {
   number: Int,
   floor: Floor,
+  offers_bonus: Bool = true,
   undo: List<Floor> = [],
   shown: Set<Int> = Set(),
   chances: Int = 3,
@@ -56,12 +57,15 @@ fn Model.drop_coin(edit self, coin: Coin, aim: Int) {
   floor.reserve = max(0, floor.reserve - excess) + tip
   floor.change = 0
 
-  is_in_par =
-    has_star and not floor.order.drops.is_empty() and floor.drops <= floor.order.drops.size
+  is_in_par = @offers_bonus
+    and has_star
+    and not floor.order.drops.is_empty()
+    and floor.drops <= floor.order.drops.size
   floor.in_par.push(is_in_par)
   if is_in_par {
-    floor.house -= 5
-    floor.reserve += 5
+    bonus = min(5, floor.house)
+    floor.house -= bonus
+    floor.reserve += bonus
   }
 
   if not floor.is_over {
@@ -131,15 +135,27 @@ test "any mix of drops, peeks and help goes as the model says, and so does its r
   seed: Int,
 ) {
   set_time_limit(3m)
-  var played = Shift(number), rng = random.new(seed)
-  floor = Floor { pile: played.game.shelf, stock: played.game.books.stock, order: played.order }
+  var rng = random.new(seed)
+
+  // One game in four began before there were bonuses, and so with nothing in the house.
+  older_moves: Size = if rng.below(4) == 0 { rng.between(1, 10) } else { 0 }
+  house = if older_moves == 0 { 40 } else { 0 }
+  var played = Shift(number, older_moves: older_moves)
+  floor = Floor {
+    pile: played.game.shelf,
+    stock: played.game.books.stock,
+    order: played.order,
+    house,
+  }
+
   var model = Model { number, floor }
   for _ in 0..rng.between(1, 40) {
     move = random_move(played, edit rng)
+    model.offers_bonus = played.moves.size >= older_moves
     expect played.play(move) == model.play(move)
     played.skip_ahead()
     expect_alike(played, model)
   }
 
-  expect replay(number, played.moves) == played
+  expect replay(number, played.moves, older_moves: older_moves) == played
 }
