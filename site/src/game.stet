@@ -51,6 +51,12 @@ pub type Game {
   // A customer who was helped has that on their receipt, and never tips.
   claim if @is_served { @receipts.last()?.is_helped == @is_helped }
   claim every receipt in @receipts { not receipt.is_helped or receipt.tip == 0 }
+  // A customer brings one bonus at most, and only with a star in par.
+  claim every receipt in @receipts {
+    0 <= receipt.bonus <= (if receipt.is_in_par { 5 } else { 0 })
+      and if receipt.is_in_par { receipt.paid == receipt.owed and not receipt.is_helped }
+  }
+  claim @books.house >= @opening_house - 5 * @receipts.size
   // The game ends for these three reasons and no other, and the first that applies is the ending.
   claim (@phase == :over(:reserve_broken)) == has_shortfall(@receipts)
   claim (@phase == :over(:all_served)) == (@receipts.size == 8 and not has_shortfall(@receipts))
@@ -64,6 +70,7 @@ pub type Game {
   // No move changes the total or rewrites a receipt, and an ended game stays just as it was.
   claim every method {
     @total() == old @total()
+      and @opening_house == old @opening_house
       and @receipts.size >= old @receipts.size
       and @receipts[..old @receipts.size] == old @receipts
       and if old @phase is :over(_) { identical(self, old self) }

@@ -37,6 +37,7 @@ spec fn leads_to(start: Checkpoint, game: Game) -> Bool {
     and start.game.receipts == game.receipts[..latest]
     and start.game.is_helped == game.was_helped(latest)
     and start.game.total() == game.total()
+    and start.game.opening_house == game.opening_house
     and start.game.owed == start.order.owed
     and start.game.books.reserve == earned_reserve(start.game)
     and (start.order.drops.is_empty() or is_on_course(start.game, start.order))
@@ -63,6 +64,7 @@ pub type Shift {
   claim @game.owed == @order.owed
   // The reserve starts at 35¢, and nothing but tips, bonuses and charges changes it.
   claim @game.books.reserve == earned_reserve(@game)
+  claim @game.opening_house == if @older_moves == 0 { 40 } else { 0 }
   // Every coin that has left the stock is in the list of moves, which is what gets saved. With
   // help, the stock changes only by a move, or by the attendant whom the latest move called.
   claim if @moves.all(move => move is :drop_coin(_, _) | :peek) {
@@ -73,6 +75,7 @@ pub type Shift {
       or @moves.size > old @moves.size
       or old @moves.last() == :show_me
   }
+  claim @game.drops_made == 0 or not @moves.is_empty()
   claim @moves.count(move => move == :peek) <= 3
   claim @moves.count(move => move == :second_chance) <= 3
   claim if @checkpoint is some(start) { leads_to(start, @game) } else { @game.drops_made == 0 }
@@ -242,6 +245,19 @@ spec fn Shift.checkpoint_after_drop(self) -> Checkpoint? {
 pub fn Shift.tick(edit self) -> List<Piece> {
   claim identical((@game, result), (old @game).after_tick(old @par_for_bonus()))
   claim identical(self, Shift { ..old self, game: @game })
+
+  // A star in par or fewer drops earns the bonus, and nothing else does. Only in an older game can
+  // the house be short of it.
+  claim if @game.receipts.size > old @game.receipts.size {
+    @game.receipts.last() is some(receipt)
+      and receipt.is_in_par
+        == (receipt.paid == @order.owed
+          and not @game.is_helped
+          and 1 <= @game.drops_made <= @order.drops.size
+          and @moves.size > @older_moves)
+      and receipt.bonus == (if receipt.is_in_par { min(5, old @game.books.house) } else { 0 })
+      and if @older_moves == 0 { old @game.books.house >= 5 and @moves.size > 0 }
+  }
 
   // The attendant stops only by paying exactly, in par, for no star and no change in the reserve.
   claim if old @is_attended() {
