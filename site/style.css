@@ -74,6 +74,7 @@ canvas {
 
 /* On a phone the accounts are below the fold, so the header repeats the reserve. */
 .phone-reserve { display: none; margin-right: auto; color: var(--mint) }
+.phone-reserve.dollars { font-size: 0.875rem }
 
 @media (max-width: 940px) {
   .phone-reserve { display: block }

@@ -25,10 +25,11 @@ action start_over() {
 
 pub view Header() {
   var shows_help = false
+  live reserve = play.current.game.books.reserve
 
   <header>
     <h1>"The Exact Change Pusher"</h1>
-    <b class="phone-reserve">"Reserve {money(play.current.game.books.reserve)}"</b>
+    <b class="phone-reserve" class.dollars={@reserve >= 100}>"Reserve {money(@reserve)}"</b>
     <ShiftButton step={-1} label="Previous shift"><Icon name={icons.chevron_left}/></ShiftButton>
     <b id="shift">"Shift {play.current.number}"</b>
     <ShiftButton step={1} label="Next shift"><Icon name={icons.chevron_right}/></ShiftButton>
