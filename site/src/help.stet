@@ -31,7 +31,7 @@ pub view Help(on.close) {
       </p>
       <p>
         "The customer takes all that has fallen, once it's enough and the shelf has stopped. "
-        "Exact change earns a tip of up to {money(usual_tip)}, and any excess comes out of your reserve. "
+        "Exact change earns a star and a tip of up to {money(usual_tip)}, and any excess comes out of your reserve. "
         "The shift ends early if the reserve can't cover it, or if you run out of coins."
       </p>
       <p>
