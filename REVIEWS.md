@@ -66,3 +66,54 @@ I also saw two gaps that earlier tickets have accepted.
   6¢ will fall", and 16¢ falls. That was 8 of 462 green aims on the first shelves of shifts 1 to 25.
 - The 1¢ order with no par may be unpayable, and the page doesn't say so. The moves for shift 5049 in
   site/src/counter.tests lead to one. None came up in the 600 games.
+
+## 2027-01-09, a second review, of commit fb08b7d
+
+One new bug, which is rare but loses a game. The code hasn't changed since the review above, so its
+bugs and questions stand, and I didn't try them again.
+
+### What I tried
+
+- All 9,999 shifts, on the rules alone. Every first order has a par, and the attendant serves all
+  eight customers with at least six coins to spare. On 102 of them I compared the page in Chromium,
+  and it ended with the same money on the shelf and with the customers.
+- Each shift again, with the coins dropped down one line, smallest first, which made 182,685 drops.
+  In both runs no coin came to rest on another or outside a rail, and every order had a par.
+- The brake, which ordinary play can reach. On shift 4993 it ends the fifth "Show me", and it came
+  on once more, on shift 7225. Neither did harm: with a minute more, no coin would have fallen or
+  moved a quarter of a unit.
+- 24 games of random keys in Chromium, pressed also during pushes, verdicts and the attendant's
+  work. The total held in every frame, and each game was the same after a reload.
+- Windows from 667 by 375 to 1920 by 939 with a desktop's scroll bar, fresh and with the fullest
+  summary. All fitted.
+- A shift that ends behind a dialog, an ending with storage full, Ctrl and Caps Lock, and Back and
+  Forward with a dialog open. A stylus, swipes, short phones and larger text were only emulated.
+
+### Bugs
+
+**1. "Start over" on one shift can throw away another shift's game.** It takes leaving the page while
+the question is open, from an address with no shift in it.
+
+- Input: on shift 1, drop a nickel at 40. Open `/`, which shows that game, and press "Start over".
+  Without answering, go to `/?shift=2` in the same tab, and drop a half at 360. Press the browser's
+  Back button. "Give up this shift?" is still open, so press "Give it up".
+- Right answer: shift 2 keeps its game, with 16¢ owed and 5¢ in reserve. "Start over" was pressed on
+  shift 1, and README.md says that it throws away "only that shift's".
+- Shift 2's game was erased, and shift 1's was kept. The question names no shift, and the only sign
+  was that the dimmed page behind it had changed to shift 2.
+- The same happens if you leave by Back, play shift 2 in another tab, and return by Forward.
+
+### For the owner to decide
+
+1. **Should a swipe that scrolls the page also move the chute?** On a short upright phone, Drop is
+   below the window, and the machine fills most of it. At 375 by 553 or 390 by 664, on shift 1, tap to
+   aim a nickel at 40. Swipe up from the middle of the machine to reach Drop, and press it. The
+   chute has jumped to 220, so 1¢ falls. Scrolled without touching the machine, the same drop pays
+   25¢ in par. The chute and the guide do show the new aim.
+2. **Should a stylus only aim, as a finger does?** On a touch screen the page says "drag to aim, and
+   press Drop". A stylus that does so drops the coin as soon as it's lifted, and so does its tap.
+3. **Must everything still fit when the browser's text is larger?** README.md promises it from 667 by
+   375 up. At that size, with a touch screen and 20-pixel text in place of 16, Again, Show me, Peek
+   and Drop are below the window. At 1280 by 800, Drop is in view even with 24-pixel text.
+4. **May the notice that a game couldn't be saved cover the buttons?** With storage full, at 667 by
+   375, the first drop brings it up over those same four, and it stays until it's dismissed.
