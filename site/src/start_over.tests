@@ -1,0 +1,91 @@
+// "Start over" and "Try it again": when they ask, and which game they throw away.
+import test_tabs { BrowserTab, css, wait }
+import ./helpers { aim, canvas, full_stock, open_game, order, serve, stock, text_of }
+
+with test_tabs
+
+const question = css("dialog[open]")
+
+fn break_reserve(tab: BrowserTab) {
+  for _ in 0..2 { serve(tab, :half, 220) }
+}
+
+fn expect_broken_reserve(tab: BrowserTab) {
+  expect tab.count(question) == 0 and text_of(tab, ".summary h2") == "Your reserve is gone"
+  expect order(tab) == "Owed 25¢, Fallen 92¢, Over 67¢" and stock(tab) == "×7 ×6 ×6 ×3 ×0"
+  expect tab.is_enabled("Again ×3")
+}
+
+fn expect_fresh(tab: BrowserTab, total: Str) {
+  expect tab.count(question) == 0 and tab.count(css(".summary")) == 0
+  expect stock(tab) == full_stock and text_of(tab, ".again") == "Again ×3"
+  expect text_of(tab, ".total dd") == total
+}
+
+test "pressing Space twice on a summary that offers a second chance keeps the game" {
+  set_time_limit(2m)
+  tab = open_game()
+  break_reserve(tab)
+  tab.press("space")
+  expect tab.is_focused("Keep playing")
+  tab.press("space")
+  expect_broken_reserve(tab)
+  tab.reload()
+  expect_broken_reserve(tab)
+
+  tab.click("Second chance")
+  expect stock(tab) == full_stock and text_of(tab, "#reserve") == "35¢"
+  expect text_of(tab, ".again") == "Again ×2"
+}
+
+test "clicking on while the summary appears under the pointer keeps the game" {
+  set_time_limit(2m)
+  tab = open_game()
+  aim(tab, :half, 220)
+  tab.point_at(canvas, 300.0, 254.0 - tab.bounding_box(canvas).y)
+  for _ in 0..8 {
+    tab.pointer_down()
+    tab.pointer_up()
+    wait(1s)
+  }
+
+  expect tab.count(question) == 1
+  tab.reload()
+  expect_broken_reserve(tab)
+}
+
+test "both buttons ask while a second chance is on offer, and declining changes nothing" {
+  set_time_limit(2m)
+  tab = open_game()
+  break_reserve(tab)
+  for button in ["Try it again", "Start over"] {
+    tab.click(button)
+    expect tab.is_focused("Keep playing")
+    tab.click("Keep playing")
+    expect_broken_reserve(tab)
+    tab.click(button)
+    tab.press("escape")
+    expect_broken_reserve(tab)
+  }
+
+  tab.click(each("Start over", "Try it again"))
+  tab.click("Give it up")
+  expect_fresh(tab, "$7.47")
+  tab.reload()
+  expect_fresh(tab, "$7.47")
+}
+
+test "an ended game with no second chance on offer starts afresh unasked" {
+  set_time_limit(3m)
+  tab = open_game()
+  for _ in 0..3 {
+    break_reserve(tab)
+    tab.click("Second chance")
+  }
+
+  break_reserve(tab)
+  expect tab.is_visible("3 second chances used.")
+  expect text_of(tab, ".summary button") == "Try it again, On to shift 2"
+  tab.click(each("Try it again", "Start over"))
+  expect_fresh(tab, "$7.47")
+}
