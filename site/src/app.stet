@@ -25,6 +25,13 @@ claim never uses saved.write except [saved.keep, saved.discard]
 claim never uses saved.keep except [play.make_move]
 claim never uses saved.discard except [play.start_over]
 
+// A game that's under way, or that a second chance could reopen, is only thrown away after a yes.
+claim before saved.discard(played) {
+  played.moves.is_empty()
+    or (played.game.phase is :over(_) and not played.allows(:second_chance))
+    or dialog.confirm returned true
+}
+
 view Page() {
   var listener = shortcuts.Listener()
 

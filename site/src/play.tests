@@ -83,7 +83,8 @@ fn Model.start_afresh(edit self, edit player: Player, ended_button: Str) {
   (number, moves) = (player.shown.number, copy player.shown.moves)
   is_over = player.shown.game.phase is :over(_)
   player.tab.click(role(:button, if is_over { ended_button } else { "Start over" }))
-  if not is_over and not moves.is_empty() { player.tab.click("Give it up") }
+  is_asked = if is_over { player.shown.chances_left() > 0 } else { not moves.is_empty() }
+  if is_asked { player.tab.click("Give it up") }
   if @games.get(number)?.moves == moves { @games[number] = Shift(number) }
   @latest = number
   player.shown = Shift(number)
