@@ -174,6 +174,22 @@ test "after two halves down the middle, all of the summary's buttons are in the 
   expect_in_view(tab, width, height, ["header button", ".summary button", ".controls button"])
 }
 
+test "the question and both of its answers are wholly in a small window" {
+  set_time_limit(2m)
+  (width, height) = each((667, 375), (375, 553))
+  tab = open_blank_tab()
+  if each(false, true) { tab.add_touch_screen() }
+  tab.resize(width, height)
+  resume_after(tab, 1, [:drop_coin(:half, 220), :drop_coin(:half, 220)])
+  tab.set_frame_rate(4)
+  for button in ["Try it again", "Start over"] {
+    tab.click(button)
+    expect_in_view(tab, width, height, ["dialog[open]"])
+    expect_in_view(tab, width, height, ["dialog[open] :is(h2, p, button)"])
+    tab.click("Keep playing")
+  }
+}
+
 // The widths lie on both sides of each point where the buttons or the counter change their layout.
 fn expect_fit_in_upright_windows(tab: BrowserTab, machine: [Str]) {
   phones = [(320, 720), (360, 740), (389, 800), (390, 800)]

@@ -5,7 +5,8 @@ import ./play
 
 pub type Control = nudge(Int) | choose(Coin) | drop_coin | peek | second_chance | show_me
 
-pub const commands: List<Command<Control>> = [
+// As a constant, this would keep the prover from proving app.stet's claim about starting over.
+pub live commands: List<Command<Control>> = [
   Command { id: :nudge(-1), label: "Move the chute left", keys: "left" },
   Command { id: :nudge(1), label: "Move the chute right", keys: "right" },
   Command { id: :drop_coin, label: "Drop", keys: "down" },

@@ -1,5 +1,7 @@
 import test_tabs { css, wait }
-import ./helpers { aim, canvas, drop_at, full_stock, open_game, resume_after, stock, whole_shift }
+import ./helpers {
+  spend_chances, aim, canvas, drop_at, full_stock, open_game, resume_after, stock, whole_shift,
+}
 
 with test_tabs
 
@@ -104,11 +106,22 @@ test "a double click on Keep playing drops no coin" {
   expect stock(tab) == full_stock
 }
 
+test "a double click on Try it again doesn't answer its question" {
+  set_time_limit(2m)
+  (width, height) = each((1280, 800), (667, 375), (375, 553))
+  tab = open_game()
+  tab.resize(width, height)
+  resume_after(tab, 1, whole_shift(1, 0))
+  tab.double_click("Try it again")
+  expect tab.is_focused("Keep playing")
+}
+
 test "a double click on a button that goes away makes no move on what was under it" {
   set_time_limit(2m)
   tab = open_game()
   for button in ["Try it again", "On to shift 2"] {
-    resume_after(tab, 1, whole_shift(1, 0))
+    // With no second chance left, "Try it again" goes away at the first click.
+    resume_after(tab, 1, spend_chances() + whole_shift(1, 0))
     tab.double_click(button)
     expect stock(tab) == full_stock and tab.is_enabled("Peek, 3 left")
   }

@@ -1,27 +1,10 @@
 // The title, and the buttons beside it.
 import icons { Icon }
-import widgets/dialog
 import ./coins { money }
 import ./help { Help }
 import ./play
 import ./shift { ShiftNumber }
 import ./sound
-
-action start_over() {
-  skip if running
-
-  if play.is_under_way {
-    is_sure = await dialog.confirm(
-      "Give up this shift?",
-      detail: "The shelf and your reserve will start afresh.",
-      accept: "Give it up",
-      decline: "Keep playing",
-    )
-    if not is_sure { return }
-  }
-
-  play.start_over()
-}
 
 pub view Header() {
   var shows_help = false
@@ -37,7 +20,7 @@ pub view Header() {
       class="ghost icon"
       aria-label="Start over"
       data-tip="Start over"
-      on.click={start_over()}
+      on.click={play.start_over()}
     >
       <Icon name={icons.rotate_ccw}/>
     </button>

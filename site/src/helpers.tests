@@ -81,3 +81,8 @@ pub fn whole_shift(number: ShiftNumber, careful: Int) -> List<Move> {
 
   played.moves
 }
+
+// These moves leave a shift as it began, but with no second chance.
+pub fn spend_chances() -> List<Move> {
+  List.filled_by(6, i => if i % 2 == 0 { Move.drop_coin(:penny, 220) } else { Move.second_chance })
+}

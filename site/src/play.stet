@@ -1,5 +1,6 @@
 // The shift that's being played, and what the player can do in it.
 import browser
+import widgets/dialog
 import ./coins { Coin, worth }
 import ./forecast { Forecast, Sight, foresee }
 import ./saved
@@ -27,7 +28,6 @@ pub var is_browsing = false
 
 pub live phase = @current.game.phase
 pub live is_aiming = @phase == :aiming and not @current.is_attended()
-pub live is_under_way = not @current.moves.is_empty() and @phase is not :over(_)
 
 // The player's coin. Once the chosen kind has run out, it's the first that's left.
 pub live coin = if @current.game.books.stock.has(@chosen) {
@@ -60,7 +60,19 @@ pub fn go_to(number: ShiftNumber) {
   saved.make_latest(number)
 }
 
-pub fn start_over() {
+pub action start_over() {
+  skip if running
+
+  if @current.can_go_on() {
+    is_sure = await dialog.confirm(
+      "Give up this shift?",
+      detail: "The shelf and your reserve will start afresh.",
+      accept: "Give it up",
+      decline: "Keep playing",
+    )
+    if not is_sure { return }
+  }
+
   saved.discard(@current)
   show(Shift(@current.number))
   saved.make_latest(@current.number)

@@ -138,7 +138,7 @@ test "no button loses another tab's unfinished shift, and one that leads to it r
     resume_after(tab, number, moves)
     tab.store(:local, "progress/2", unfinished)
     tab.click(button)
-    if moves == [:peek] and button == "Start over" { tab.click("Give it up") }
+    if not moves.is_empty() and button is "Start over" | "Try it again" { tab.click("Give it up") }
 
     has_arrived = number != 2 and text_of(tab, "#shift") == "Shift 2"
     expect stock(tab) == if has_arrived { "×7 ×5 ×6 ×3 ×2" } else { full_stock }
@@ -223,6 +223,7 @@ test "an ended game is kept, with its summary, until it's tried again" {
   tab.click("Previous shift")
   expect text_of(tab, ".summary h2") == "Your reserve is gone"
   tab.click("Try it again")
+  tab.click("Give it up")
   expect stock(tab) == full_stock and text_of(tab, "#reserve") == "35¢"
 }
 

@@ -196,6 +196,11 @@ pub fn Shift.allows(self, move: Move) -> Bool {
   }
 }
 
+// Whether the game is under way, or has ended where a second chance could reopen it.
+pub fn Shift.can_go_on(self) -> Bool {
+  if @game.phase is :over(_) { @allows(:second_chance) } else { not @moves.is_empty() }
+}
+
 // The attendant is at work from "Show me" until the order is settled.
 pub fn Shift.is_attended(self) -> Bool {
   @moves.last() == :show_me and @game.is_helped and not @game.is_served

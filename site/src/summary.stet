@@ -43,7 +43,7 @@ pub view Summary(ending: Ending) {
       if play.current.allows(:second_chance) {
         <button on.click={play.take_second_chance()}>"Second chance"</button>
       }
-      // If this took the focus from an arrow, the next Enter would throw the game away.
+      // If this took the focus from an arrow, the next Enter could throw the game away.
       <button autofocus={not play.is_browsing} on.click={play.start_over()}>"Try it again"</button>
       if ShiftNumber.of(@number + 1) is some(next) {
         <button class="primary" on.click={play.go_to(next)}>"On to shift {next}"</button>

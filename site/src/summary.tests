@@ -40,6 +40,7 @@ test "a perfect shift earns eight stars, and stays the best after a bad one" {
   expect text_of(tab, ".total dd") == "$7.47" and tab.is_disabled("Drop")
 
   tab.click("Try it again")
+  tab.click("Give it up")
   expect stock(tab) == full_stock and order(tab) == "Owed 25¢, Fallen 0¢, To go 25¢"
   tab.reload()
   cause_avalanches(tab)
