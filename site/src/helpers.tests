@@ -31,8 +31,14 @@ pub const full_stock = "×7 ×6 ×6 ×3 ×2"
 
 pub fn aim(tab: BrowserTab, coin: Coin, at: Int) {
   tab.press("{Int(coin) + 1}")
+  (x, y) = spot_of(tab, at)
+  tab.point_at(canvas, x, y)
+}
+
+// A point of the canvas that aims the chute at `at`.
+pub fn spot_of(tab: BrowserTab, at: Int) -> (F64, F64) {
   scale = tab.bounding_box(canvas).width / 600.0
-  tab.point_at(canvas, scale * (300.0 + F64(at - 220) / 0.98), scale * 200.0)
+  (scale * (300.0 + F64(at - 220) / 0.98), scale * 200.0)
 }
 
 // Drops a coin with the mouse, and waits for the stroke to end.
