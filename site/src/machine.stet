@@ -9,9 +9,15 @@ import ./shelf { Piece, edge }
 
 pub view Machine() {
   var is_pressed = false
+  var fingers = Set<Int>()
+
+  // Where the chute was aimed before the first of those fingers came down.
+  var earlier_aim = play.aim
 
   // A finger only aims, since it can't hover to study a drop before making it.
   fn press(event: PointerEvent) {
+    if @fingers.is_empty() { @earlier_aim = play.aim }
+    if event.touch { _ = @fingers.add(event.id) }
     follow(event)
     @is_pressed = play.is_aiming and event.button == 0 and not event.touch
   }
@@ -24,14 +30,22 @@ pub view Machine() {
     @is_pressed = false
   }
 
+  // The browser only says that a touch is for scrolling after it has moved the chute.
+  fn cancel(event: PointerEvent) {
+    _ = @fingers.swap_remove(event.id)
+    @is_pressed = false
+    play.restore_aim(@earlier_aim)
+  }
+
   // The keys and the Drop button do the same jobs, so this isn't announced as a control.
   <div
     class="playfield"
     role="presentation"
     on.pointerdown={press(event)}
     on.pointermove={follow(event)}
+    on.pointerup={_ = @fingers.swap_remove(event.id)}
     on.click={release(event)}
-    on.pointercancel={@is_pressed = false}
+    on.pointercancel={cancel(event)}
   >
     <canvas
       id="machine"

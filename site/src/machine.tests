@@ -62,18 +62,17 @@ test "a sideways drag aims where the finger is lifted, and drops nothing" {
   expect_drop_to_pay_in_par(tab)
 }
 
-// One finger or two come down anywhere across the machine, and slide `by` pixels, a little aslant.
+// One finger or two come down anywhere across the machine, and the last slides `by` pixels. After
+// two, Chromium only scrolls if the first has been lifted and the slide is straight.
 fn swipe(tab: BrowserTab, by: F64, fingers: Int, edit rng: random.Rng) {
   top = tab.bounding_box(canvas).y
   starts = List.filled_by(fingers, _ => F64(rng.between(30, 340)))
   for i, x in starts { tab.finger_down(canvas, x, 200.0, finger: i + 1) }
-  slant = F64(rng.between(-20, 20))
-  for i, x in starts {
-    tab.finger_move(canvas, x + slant, 200.0 + by, finger: i + 1)
-  }
-
-  for i in 0..fingers { tab.finger_up(finger: i + 1) }
-  expect fingers > 1 or tab.bounding_box(canvas).y != top
+  for finger in 1..fingers { tab.finger_up(finger: finger) }
+  slant = if fingers == 1 { F64(rng.between(-20, 20)) } else { 0.0 }
+  tab.finger_move(canvas, starts[fingers - 1] + slant, 200.0 + by, finger: fingers)
+  tab.finger_up(finger: fingers)
+  expect tab.bounding_box(canvas).y != top
 }
 
 test "however the chute was aimed, the coin lands there after any scrolling" {
@@ -92,10 +91,9 @@ test "however the chute was aimed, the coin lands there after any scrolling" {
     }
 
     for _ in 0..rng.between(1, 2) {
-      for by in [-100.0, 150.0] { swipe(tab, by, 1, edit rng) }
+      for by in [-100.0, 150.0] { swipe(tab, by, rng.between(1, 2), edit rng) }
     }
 
-    if round % 2 == 1 { swipe(tab, -100.0, 2, edit rng) }
     tab.press("down")
     moves.push(:drop_coin(:penny, at))
     expect tab.stored(:local, "progress/1") == save_of(1, moves)

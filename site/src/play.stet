@@ -19,7 +19,7 @@ const farewell = 2200ms
 const lesson = 1s
 
 pub var current = saved.resume()
-var aim: Aim = furthest_aim / 2
+pub var aim: Aim = furthest_aim / 2
 pub var change_tray = Tray.holding(@current.game.books.change)
 var chosen = Coin.nickel
 
@@ -85,6 +85,9 @@ pub fn choose(kind: Coin) {
 pub fn aim_chute(to: Aim) {
   if not @current.is_attended() { @aim = to }
 }
+
+// This takes back aiming that wasn't meant, so it works even if the attendant has since been called.
+pub fn restore_aim(earlier: Aim) { @aim = earlier }
 
 // The rails stop a coin a radius short of each end, so notches beyond that are skipped.
 pub fn nudge_chute(notches: Int) {
