@@ -60,7 +60,7 @@ test "both buttons ask while a second chance is on offer, and declining changes 
   break_reserve(tab)
   for button in ["Try it again", "Start over"] {
     tab.click(button)
-    expect tab.is_focused("Keep playing")
+    expect text_of(tab, "dialog[open] h2") == "Give up shift 1?" and tab.is_focused("Keep playing")
     tab.click("Keep playing")
     expect_broken_reserve(tab)
     tab.click(button)
@@ -88,4 +88,22 @@ test "an ended game with no second chance on offer starts afresh unasked" {
   expect text_of(tab, ".summary button") == "Try it again, On to shift 2"
   tab.click(each("Try it again", "Start over"))
   expect_fresh(tab, "$7.47")
+}
+
+test "a question that was left unanswered is gone after Back, and both games are kept" {
+  set_time_limit(2m)
+  tab = open_game()
+  serve(tab, :nickel, 40)
+  tab.visit("/")
+  tab.click("Start over")
+  expect tab.count(question) == 1
+  tab.visit("/?shift=2")
+  serve(tab, :half, 360)
+  tab.back()
+  expect tab.count(question) == 0
+
+  tab.visit("/?shift=2")
+  expect order(tab).starts_with("Owed 16¢") and text_of(tab, "#reserve") == "5¢"
+  tab.visit("/?shift=1")
+  expect order(tab).starts_with("Owed 7¢") and text_of(tab, "#reserve") == "45¢"
 }
