@@ -25,11 +25,12 @@ claim never uses saved.write except [saved.keep, saved.discard]
 claim never uses saved.keep except [play.make_move]
 claim never uses saved.discard except [play.start_over]
 
-// A game that's under way, or that a second chance could reopen, is only thrown away after a yes.
+// A game that's under way, or that a second chance could reopen, is only thrown away after a yes
+// to a question that names its shift.
 claim before saved.discard(played) {
   played.moves.is_empty()
     or (played.game.phase is :over(_) and not played.allows(:second_chance))
-    or dialog.confirm returned true
+    or dialog.confirm(title: "Give up shift {played.number}?") returned true
 }
 
 view Page() {

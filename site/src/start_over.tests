@@ -1,6 +1,7 @@
 // "Start over" and "Try it again": when they ask, and which game they throw away.
 import test_tabs { BrowserTab, css, wait }
-import ./helpers { aim, canvas, full_stock, open_game, order, serve, stock, text_of }
+import ./helpers { aim, canvas, full_stock, open_game, order, save_of, serve, stock, text_of }
+import ./shift { Move }
 
 with test_tabs
 
@@ -106,4 +107,31 @@ test "a question that was left unanswered is gone after Back, and both games are
   expect order(tab).starts_with("Owed 16¢") and text_of(tab, "#reserve") == "5¢"
   tab.visit("/?shift=1")
   expect order(tab).starts_with("Owed 7¢") and text_of(tab, "#reserve") == "45¢"
+}
+
+// While the page is away, the game that it comes back to is replaced: by one of the same shift, or
+// by one of another shift that has become the latest.
+test "no question outlasts leaving the page, and the next one is about the game that's shown" {
+  set_time_limit(2m)
+  (button, leaves_by_back) = each(("Start over", true), ("Try it again", false))
+  number = each(1, 2)
+  ended: List<Move> = [:drop_coin(:half, 220), :drop_coin(:half, 220)]
+  tab = open_game("/?shift=3")
+  tab.store(:local, "progress/1", save_of(1, ended))
+  tab.visit("/")
+  tab.click(button)
+  expect tab.count(question) == 1
+  if leaves_by_back { tab.back() } else { tab.visit("/?shift=3") }
+
+  tab.store(:local, "progress/{number}", save_of(number, [:peek]))
+  tab.store(:local, "latest", "{number}")
+  if leaves_by_back { tab.forward() } else { tab.back() }
+  expect tab.count(question) == 0 and text_of(tab, "#shift") == "Shift {number}"
+  expect tab.stored(:local, "progress/{number}") == save_of(number, [:peek])
+
+  tab.click("Start over")
+  expect text_of(tab, "dialog[open] h2") == "Give up shift {number}?"
+  tab.click("Give it up")
+  expect tab.stored(:local, "progress/{number}") == save_of(number, [])
+  expect number == 1 or tab.stored(:local, "progress/1") == save_of(1, ended)
 }
