@@ -26,11 +26,12 @@ claim never uses saved.keep except [play.make_move]
 claim never uses saved.discard except [play.start_over]
 
 // A game that's under way, or that a second chance could reopen, is only thrown away after a yes
-// to a question that names its shift.
+// to a question about that very game, which names its shift.
 claim before saved.discard(played) {
   played.moves.is_empty()
     or (played.game.phase is :over(_) and not played.allows(:second_chance))
-    or dialog.confirm(title: "Give up shift {played.number}?") returned true
+    or (dialog.confirm(title: "Give up shift {played.number}?") returned true
+      and any play.confirm_giving_up(asked) returned true { identical(asked, played) })
 }
 
 view Page() {

@@ -63,19 +63,21 @@ pub fn go_to(number: ShiftNumber) {
 pub action start_over() {
   skip if running
 
-  if @current.can_go_on() {
-    is_sure = await dialog.confirm(
-      "Give up this shift?",
-      detail: "The shelf and your reserve will start afresh.",
-      accept: "Give it up",
-      decline: "Keep playing",
-    )
-    if not is_sure { return }
-  }
+  // The answer is about this game, whatever is showing by the time that it comes.
+  given_up = copy @current
+  if given_up.can_go_on() and not await confirm_giving_up(given_up) { return }
+  saved.discard(given_up)
+  show(Shift(given_up.number))
+  saved.make_latest(given_up.number)
+}
 
-  saved.discard(@current)
-  show(Shift(@current.number))
-  saved.make_latest(@current.number)
+fn confirm_giving_up(played: Shift) -> Bool {
+  await dialog.confirm(
+    "Give up shift {played.number}?",
+    detail: "The shelf and your reserve will start afresh.",
+    accept: "Give it up",
+    decline: "Keep playing",
+  )
 }
 
 pub fn choose(kind: Coin) {
@@ -150,6 +152,12 @@ task run_machine {
 // Back and Forward may revive this page without loading it, after its shift has been played on.
 task resume_when_revived {
   window.on_pageshow(event => if event.persisted { show(saved.resume()) })
+  await until false
+}
+
+// Stopping the action takes its question away.
+task decline_when_left {
+  window.on_pagehide(_ => start_over.stop())
   await until false
 }
 
