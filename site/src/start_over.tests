@@ -1,6 +1,8 @@
 // "Start over" and "Try it again": when they ask, and which game they throw away.
 import test_tabs { BrowserTab, css, wait }
-import ./helpers { aim, canvas, full_stock, open_game, order, save_of, serve, stock, text_of }
+import ./helpers {
+  aim, canvas, full_stock, open_game, order, resume_after, save_of, serve, stock, text_of,
+}
 import ./shift { Move }
 
 with test_tabs
@@ -134,4 +136,39 @@ test "no question outlasts leaving the page, and the next one is about the game 
   tab.click("Give it up")
   expect tab.stored(:local, "progress/{number}") == save_of(number, [])
   expect number == 1 or tab.stored(:local, "progress/1") == save_of(1, ended)
+}
+
+// One of this game's orders is dealt differently today, so it ends before its last drop.
+const redealt_save =
+  `{"number":692,"moves":[{"drop_coin":["nickel",340]},{"drop_coin":["dime",20]},`
+    + `{"drop_coin":["penny",360]},{"drop_coin":["penny",60]},{"drop_coin":["penny",360]},`
+    + `{"drop_coin":["penny",180]},{"drop_coin":["quarter",380]},{"drop_coin":["quarter",60]},`
+    + `{"drop_coin":["dime",300]}]}`
+
+test "an old game that today's orders end early stays thrown away" {
+  set_time_limit(2m)
+  tab = open_game()
+  tab.store(:local, "progress", redealt_save)
+  tab.visit("/?shift=692")
+  expect order(tab) == "Owed 25¢, Fallen 63¢, Over 38¢" and text_of(tab, ".total dd") == "$6.22"
+  expect text_of(tab, ".summary h2") == "Your reserve is gone"
+
+  tab.click("Try it again")
+  tab.click("Give it up")
+  expect_fresh(tab, "$6.62")
+  tab.reload()
+  expect_fresh(tab, "$6.62")
+  tab.click("Next shift")
+  tab.click("Previous shift")
+  expect_fresh(tab, "$6.62")
+}
+
+test "a save with a drop after its ending opens without that drop, and stays thrown away" {
+  tab = open_game()
+  resume_after(tab, 1, [:drop_coin(:half, 220), :drop_coin(:half, 220), :drop_coin(:penny, 220)])
+  expect_broken_reserve(tab)
+  tab.click("Start over")
+  tab.click("Give it up")
+  tab.reload()
+  expect_fresh(tab, "$7.47")
 }
