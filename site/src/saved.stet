@@ -115,6 +115,12 @@ pub fn discard(played: Shift) {
   claim read(played.number) called
   claim after read(_) returned found { not found.holds(played) or write called }
 
+  // No save is left that would open as this game again.
+  claim after read(_) returned found {
+    reopened = shift.replay(played.number, found.moves, older_moves: found.older_count())
+    reopened.moves != played.moves or reopened.older_moves != played.older_moves or write called
+  }
+
   if read(played.number).holds(played) { write(played.number, [], 0) }
 }
 

@@ -1,5 +1,7 @@
 // "Start over" and "Try it again": when they ask, and which game they throw away.
-import test_tabs { BrowserTab, css, wait }
+import json
+import random
+import test_tabs { BrowserTab, css, role, wait }
 import ./helpers {
   aim, canvas, full_stock, open_game, order, resume_after, save_of, serve, stock, text_of,
 }
@@ -171,4 +173,68 @@ test "a save with a drop after its ending opens without that drop, and stays thr
   tab.click("Give it up")
   tab.reload()
   expect_fresh(tab, "$7.47")
+}
+
+// These pay no heed to the rules, so most lists have some that are refused.
+fn any_moves(edit rng: random.Rng) -> List<Move> {
+  var moves: List<Move> = [:drop_coin(:half, 5 * rng.between(30, 58))]
+  for _ in 0..rng.between(1, 5) {
+    moves.push(match rng.below(4) {
+      0 => :peek
+      1 => :second_chance
+      2 => :show_me
+      else => :drop_coin(:half, 5 * rng.between(30, 58))
+    })
+  }
+
+  moves
+}
+
+// Stores moves in one of the three ways that the page has saved them, and opens them.
+fn open_any_save(tab: BrowserTab, number: Int, edit rng: random.Rng) {
+  moves = any_moves(edit rng)
+  older_save = json.fill(`{"number":?,"moves":?}`, number, moves)
+  older_moves = rng.between(0, moves.size)
+  newer_save = json.fill(`{"number":?,"moves":?,"older_moves":?}`, number, moves, older_moves)
+  match number % 3 {
+    0 => tab.store(:local, "progress", older_save)
+    1 => tab.store(:local, "progress/{number}", older_save)
+    else => tab.store(:local, "progress/{number}", newer_save)
+  }
+
+  tab.visit("/?shift={number}")
+}
+
+fn throw_away(tab: BrowserTab) {
+  is_over = tab.count(css(".summary")) == 1
+  tab.click(role(:button, if is_over { "Try it again" } else { "Start over" }))
+  if tab.count(question) == 1 { tab.click("Give it up") }
+}
+
+// No game that has begun looks like this, since its first drop can only be taken back at a price.
+fn expect_unplayed(tab: BrowserTab) {
+  expect stock(tab) == full_stock and text_of(tab, ".again") == "Again ×3"
+}
+
+test "any save that opens can be thrown away for good, unless another tab has replaced it" {
+  set_time_limit(3m)
+  var rng = random.new(each(1, 2))
+  tab = open_game()
+  for number in 2..=7 {
+    open_any_save(tab, number, edit rng)
+    throw_away(tab)
+    tab.click(role(:button, "Next shift"))
+    tab.click(role(:button, "Previous shift"))
+    expect_unplayed(tab)
+    tab.reload()
+    expect_unplayed(tab)
+  }
+
+  for number in 8..=10 {
+    open_any_save(tab, number, edit rng)
+    other_game = save_of(number, [Move.peek] + any_moves(edit rng))
+    tab.store(:local, "progress/{number}", other_game)
+    throw_away(tab)
+    expect tab.stored(:local, "progress/{number}") == other_game
+  }
 }
