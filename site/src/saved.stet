@@ -12,10 +12,21 @@ Progress is Json { is_saved = true }
 // A save from before there were bonuses has no count of its older moves, since they all are.
 fn Progress.older_count(self) -> Size { @older_moves else @moves.size }
 
-fn Progress.holds(self, played: Shift) -> Bool {
-  claim result == (@moves == played.moves and (@older_moves else @moves.size) == played.older_moves)
+fn Progress.replay(self, number: ShiftNumber) -> Shift {
+  shift.replay(number, @moves, older_moves: @older_count())
+}
 
-  @moves == played.moves and @older_count() == played.older_moves
+// A replay skips any move that the rules refuse, so a save may list more moves than its game has.
+fn Progress.holds(self, played: Shift) -> Bool {
+  spec reopened = shift.replay(played.number, @moves, older_moves: @older_moves else @moves.size)
+  claim result
+    == ((@moves == played.moves and (@older_moves else @moves.size) == played.older_moves)
+      or (reopened.moves == played.moves and reopened.older_moves == played.older_moves))
+
+  // A replay can take most of a second, and a save that this tab wrote needs none.
+  if @moves == played.moves and @older_count() == played.older_moves { return true }
+  opened = @replay(played.number)
+  opened.moves == played.moves and opened.older_moves == played.older_moves
 }
 
 // For each shift, the most customers that have been paid exactly.
@@ -79,10 +90,7 @@ pub fn resume() -> Shift {
 }
 
 // That shift as it was left, or from its start if it has never been played.
-pub fn open(number: ShiftNumber) -> Shift {
-  progress = read(number)
-  shift.replay(number, progress.moves, older_moves: progress.older_count())
-}
+pub fn open(number: ShiftNumber) -> Shift { read(number).replay(number) }
 
 fn number_in_address() -> ShiftNumber? { ShiftNumber.of(try router.query("shift")?.to_int()) }
 
