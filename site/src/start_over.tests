@@ -238,3 +238,23 @@ test "any save that opens can be thrown away for good, unless another tab has re
     expect tab.stored(:local, "progress/{number}") == other_game
   }
 }
+
+test "a game that's thrown away while storage is full doesn't come back after a reload" {
+  tab = open_game()
+  tab.click("Drop")
+  tab.set_storage_full(true)
+  throw_away(tab)
+  tab.reload()
+  expect_unplayed(tab)
+}
+
+test "giving up a game that couldn't be saved spares the one that another tab has saved since" {
+  tab = open_game()
+  tab.set_storage_full(true)
+  tab.click("Drop")
+  tab.set_storage_full(false)
+  other_game = save_of(1, [:drop_coin(:nickel, 40)])
+  tab.store(:local, "progress/1", other_game)
+  throw_away(tab)
+  expect tab.stored(:local, "progress/1") == other_game
+}
