@@ -216,22 +216,38 @@ fn expect_unplayed(tab: BrowserTab) {
   expect stock(tab) == full_stock and text_of(tab, ".again") == "Again ×3"
 }
 
+type Room = enough | full | full_before_a_move
+
+// In the last case, this tab's game has a move that isn't in storage.
+fn limit_storage(tab: BrowserTab, room: Room) {
+  tab.set_storage_full(room != :enough)
+  if room == :full_before_a_move {
+    tab.press(if tab.is_enabled("Drop") { "down" } else { "a" })
+    expect tab.is_visible("Your changes couldn't be saved on this device.")
+  }
+}
+
 test "any save that opens can be thrown away for good, unless another tab has replaced it" {
   set_time_limit(3m)
-  var rng = random.new(each(1, 2))
+  room = each(Room.enough, Room.full, Room.full_before_a_move)
+  var rng = random.new(Int(room) + 1)
   tab = open_game()
   for number in 2..=7 {
     open_any_save(tab, number, edit rng)
+    limit_storage(tab, room)
     throw_away(tab)
     tab.click(role(:button, "Next shift"))
     tab.click(role(:button, "Previous shift"))
     expect_unplayed(tab)
     tab.reload()
     expect_unplayed(tab)
+    tab.set_storage_full(false)
   }
 
   for number in 8..=10 {
     open_any_save(tab, number, edit rng)
+    limit_storage(tab, room)
+    tab.set_storage_full(false)
     other_game = save_of(number, [Move.peek] + any_moves(edit rng))
     tab.store(:local, "progress/{number}", other_game)
     throw_away(tab)
