@@ -18,11 +18,12 @@ import ./summary { Summary }
 claim never uses shift.Shift.play except [play.make_move, shift.replay]
 
 // Nothing else is stored but the latest shift, the best results and the sound's switch.
-claim never uses Storage.set except [saved.write, saved.make_latest, saved.keep_best, sound.toggle]
+claim never uses Storage.set except [saved.write, saved.erase, saved.make_latest, saved.keep_best, sound.toggle]
 
 // Only a move writes over a saved game, and only starting over throws one away.
-claim never uses saved.write except [saved.keep, saved.discard]
+claim never uses saved.write except [saved.keep]
 claim never uses saved.keep except [play.make_move]
+claim never uses saved.erase except [saved.discard]
 claim never uses saved.discard except [play.start_over]
 
 // A game that's under way, or that a second chance could reopen, is only thrown away after a yes

@@ -49,8 +49,11 @@ live latest = storage.slot<ShiftNumber?>("latest", none, shows_notice: false)
 // The page used to keep just one game, here. It stands in until that shift is saved again.
 live older_save = storage.slot("progress", Progress {})
 
-// The games that the browser has refused to store, which last until the page is closed.
-var unsaved = Map<Int, Progress>()
+// A game that the browser has refused to store, and the save that it should have replaced.
+data Unsaved { progress: Progress, outdated: Progress }
+
+// These last until the page is closed.
+var unsaved = Map<Int, Unsaved>()
 
 // A browser has no lock on its storage, so tabs that shared a key could undo each other's saves.
 fn key_of(number: ShiftNumber) -> Text { "progress/{number}" }
@@ -60,7 +63,6 @@ pub proof fn shifts_share_no_key(one: ShiftNumber, other: ShiftNumber) {
 }
 
 fn read(number: ShiftNumber) -> Progress {
-  if @unsaved.get(number) is some(progress) { return progress }
   if Storage.get(:local, key_of(number)) is some(text) {
     return json.try_decode<Progress>(text) else Progress { number }
   }
@@ -68,11 +70,15 @@ fn read(number: ShiftNumber) -> Progress {
   if @older_save.value.number == number { @older_save.value } else { Progress { number } }
 }
 
+fn store(progress: Progress) -> Bool {
+  Storage.set(:local, key_of(progress.number), json.encode(progress))
+}
+
 fn write(number: ShiftNumber, moves: List<Move>, older_moves: Size) {
   claim before Storage.set(_, key, _) { key == key_of(number) }
 
   progress = Progress { number, moves, older_moves }
-  if Storage.set(:local, key_of(number), json.encode(progress)) {
+  if store(progress) {
     _ = @unsaved.swap_remove(number)
     return
   }
@@ -81,7 +87,18 @@ fn write(number: ShiftNumber, moves: List<Move>, older_moves: Size) {
     toasts.show("Your changes couldn't be saved on this device.", kind: :error, duration: 0s)
   }
 
-  @unsaved[number] = progress
+  @unsaved[number] = Unsaved { progress, outdated: read(number) }
+}
+
+// Removing a save takes no room, so it works when the browser won't store a fresh game over it.
+fn erase(number: ShiftNumber) {
+  claim before Storage.set(_, key, _) {
+    key == key_of(number) or (key == "progress" and @older_save.value.number == number)
+  }
+
+  if store(Progress { number, older_moves: 0 }) { return }
+  _ = Storage.set(:local, key_of(number), none)
+  if @older_save.value.number == number { _ = Storage.set(:local, "progress", none) }
 }
 
 // The shift that the address names, or else the one that was last moved in or reached by a button.
@@ -90,7 +107,9 @@ pub fn resume() -> Shift {
 }
 
 // That shift as it was left, or from its start if it has never been played.
-pub fn open(number: ShiftNumber) -> Shift { read(number).replay(number) }
+pub fn open(number: ShiftNumber) -> Shift {
+  (@unsaved.get(number)?.progress else read(number)).replay(number)
+}
 
 fn number_in_address() -> ShiftNumber? { ShiftNumber.of(try router.query("shift")?.to_int()) }
 
@@ -112,24 +131,24 @@ pub fn keep(played: Shift) {
 
 // Another tab may have saved a different game of this shift, and that one is left alone.
 pub fn discard(played: Shift) {
-  claim before write(number, moves, older_moves) {
+  claim before erase(number) {
     number == played.number
-      and moves.is_empty()
-      and older_moves == 0
       and last read(number) returned found
-      and found.holds(played)
+      and (found.holds(played) or (old @unsaved).get(number)?.outdated == found)
   }
 
   claim read(played.number) called
-  claim after read(_) returned found { not found.holds(played) or write called }
+  claim after read(_) returned found { not found.holds(played) or erase called }
 
   // No save is left that would open as this game again.
   claim after read(_) returned found {
     reopened = shift.replay(played.number, found.moves, older_moves: found.older_count())
-    reopened.moves != played.moves or reopened.older_moves != played.older_moves or write called
+    reopened.moves != played.moves or reopened.older_moves != played.older_moves or erase called
   }
 
-  if read(played.number).holds(played) { write(played.number, [], 0) }
+  outdated = @unsaved.swap_remove(played.number)?.outdated
+  stored = read(played.number)
+  if outdated == stored or stored.holds(played) { erase(played.number) }
 }
 
 pub fn best(number: Int) -> Int? { @bests.value.exact.get(number) }
