@@ -148,3 +148,14 @@ test "giving up an older game leaves another tab's newer one, though their moves
   older.reload()
   expect reserve(older) == "45¢"
 }
+
+test "an older game's skipped moves don't keep the next drop from its bonus" {
+  tab = open_older_game(1, `{"drop_coin":["half",20]},"peek","peek"`)
+  expect tab.is_disabled("Peek, 2 left")
+  drop_at(tab, :nickel, 20)
+  for _ in 0..2 {
+    expect text_of(tab, "#queue .exact") == "51¢ in par"
+    expect audit(tab).ends_with("81¢, 5¢, 35¢, $7.07")
+    tab.reload()
+  }
+}
