@@ -108,6 +108,9 @@ pub fn resume() -> Shift {
 
 // That shift as it was left, or from its start if it has never been played.
 pub fn open(number: ShiftNumber) -> Shift {
+  // No move that's made from now on counts as older than bonuses.
+  claim result.older_moves <= result.moves.size or result.moves.is_empty()
+
   (@unsaved.get(number)?.progress else read(number)).replay(number)
 }
 
