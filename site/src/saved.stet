@@ -12,20 +12,20 @@ Progress is Json { is_saved = true }
 // A save from before there were bonuses has no count of its older moves, since they all are.
 fn Progress.older_count(self) -> Size { @older_moves else @moves.size }
 
-fn Progress.replay(self, number: ShiftNumber) -> Shift {
-  shift.replay(number, @moves, older_moves: @older_count())
+fn Progress.reopen(self, number: ShiftNumber) -> Shift {
+  shift.reopen(number, @moves, @older_count())
 }
 
 // A replay skips any move that the rules refuse, so a save may list more moves than its game has.
 fn Progress.holds(self, played: Shift) -> Bool {
-  spec reopened = shift.replay(played.number, @moves, older_moves: @older_moves else @moves.size)
+  spec reopened = shift.reopen(played.number, @moves, @older_moves else @moves.size)
   claim result
     == ((@moves == played.moves and (@older_moves else @moves.size) == played.older_moves)
       or (reopened.moves == played.moves and reopened.older_moves == played.older_moves))
 
   // A replay can take most of a second, and a save that this tab wrote needs none.
   if @moves == played.moves and @older_count() == played.older_moves { return true }
-  opened = @replay(played.number)
+  opened = @reopen(played.number)
   opened.moves == played.moves and opened.older_moves == played.older_moves
 }
 
@@ -111,7 +111,7 @@ pub fn open(number: ShiftNumber) -> Shift {
   // No move that's made from now on counts as older than bonuses.
   claim result.older_moves <= result.moves.size or result.moves.is_empty()
 
-  (@unsaved.get(number)?.progress else read(number)).replay(number)
+  (@unsaved.get(number)?.progress else read(number)).reopen(number)
 }
 
 fn number_in_address() -> ShiftNumber? { ShiftNumber.of(try router.query("shift")?.to_int()) }
@@ -145,7 +145,7 @@ pub fn discard(played: Shift) {
 
   // No save is left that would open as this game again.
   claim after read(_) returned found {
-    reopened = shift.replay(played.number, found.moves, older_moves: found.older_count())
+    reopened = found.reopen(played.number)
     reopened.moves != played.moves or reopened.older_moves != played.older_moves or erase called
   }
 

@@ -325,6 +325,13 @@ pub fn replay(number: ShiftNumber, moves: [Move], older_moves: Size = 0) -> Shif
   replayed
 }
 
+// Replays a save to play on from it. Older moves that were skipped don't use up any new ones' bonus.
+pub fn reopen(number: ShiftNumber, moves: [Move], older_moves: Size) -> Shift {
+  replayed = replay(number, moves, older_moves: older_moves)
+  if not (0 < replayed.moves.size < older_moves) { return replayed }
+  Shift { ..replayed, older_moves: replayed.moves.size }
+}
+
 pub fn Shift.peeks_left(self) -> Int { peeks_per_shift - @moves.count(move => move == :peek) }
 
 // A peek lasts until the next move.
