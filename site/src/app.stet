@@ -18,7 +18,13 @@ import ./summary { Summary }
 claim never uses shift.Shift.play except [play.make_move, shift.replay]
 
 // Nothing else is stored but the latest shift, the best results and the sound's switch.
-claim never uses Storage.set except [saved.write, saved.erase, saved.make_latest, saved.keep_best, sound.toggle]
+claim never uses Storage.set except [
+  saved.write,
+  saved.erase,
+  saved.make_latest,
+  saved.keep_best,
+  sound.toggle,
+]
 
 // Only a move writes over a saved game, and only starting over throws one away.
 claim never uses saved.write except [saved.keep]

@@ -88,7 +88,8 @@ pub fn aim_chute(to: Aim) {
   if not @current.is_attended() { @aim = to }
 }
 
-// This takes back aiming that wasn't meant, so it works even if the attendant has since been called.
+// This takes back aiming that wasn't meant, so it works even if the attendant has since been
+// called.
 pub fn restore_aim(earlier: Aim) { @aim = earlier }
 
 // The rails stop a coin a radius short of each end, so notches beyond that are skipped.

@@ -96,6 +96,8 @@ fn erase(number: ShiftNumber) {
     key == key_of(number) or (key == "progress" and @older_save.value.number == number)
   }
 
+  claim before store(fresh) { fresh.moves.is_empty() and fresh.older_count() == 0 }
+
   if store(Progress { number, older_moves: 0 }) { return }
   _ = Storage.set(:local, key_of(number), none)
   if @older_save.value.number == number { _ = Storage.set(:local, "progress", none) }

@@ -325,7 +325,8 @@ pub fn replay(number: ShiftNumber, moves: [Move], older_moves: Size = 0) -> Shif
   replayed
 }
 
-// Replays a save to play on from it. Older moves that were skipped don't use up any new ones' bonus.
+// Replays a save to play on from it. Older moves that were skipped don't use up any new ones'
+// bonus.
 pub fn reopen(number: ShiftNumber, moves: [Move], older_moves: Size) -> Shift {
   replayed = replay(number, moves, older_moves: older_moves)
   if not (0 < replayed.moves.size < older_moves) { return replayed }
