@@ -1,5 +1,5 @@
 import test_tabs { wait }
-import ./helpers { drop_at, open_game, text_of }
+import ./helpers { drop_at, open_game, serve, text_of }
 
 with test_tabs
 
@@ -24,4 +24,12 @@ test "a tip moves from the customer to the reserve, and a bonus from the house" 
   expect text_of(tab, "#audit dd") == "$3.80, $2.67, 0¢, 20¢, 35¢, 45¢, $7.47"
   expect text_of(tab, "#reserve") == "45¢"
   expect text_of(tab, "#queue b") == "25¢ in par" and text_of(tab, "#queue .current") == "Pip"
+}
+
+test "a low reserve has its own color, until it has been built up again" {
+  tab = open_game("/?shift=2")
+  serve(tab, :half, 360)
+  expect text_of(tab, ".reserve.low #reserve") == "5¢"
+  serve(tab, :nickel, 220)
+  expect text_of(tab, ".reserve:not(.low) #reserve") == "15¢"
 }

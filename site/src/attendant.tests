@@ -1,6 +1,7 @@
 import test_tabs { BrowserTab, becomes_true, css, wait }
 import ./helpers {
-  audit, canvas, drop_at, full_stock, open_game, order, resume_after, serve, stock, text_of,
+  audit, canvas, drop_at, full_stock, open_game, order, par_line, resume_after, save_of, serve,
+  stock, text_of,
 }
 
 with test_tabs
@@ -145,4 +146,40 @@ test "the attendant can serve everyone, which earns no star and no best" {
     == "0 of 8 paid exactly, with 35¢ in reserve., 8 customers shown."
   expect audit(tab).ends_with("0¢, $1.98, 40¢, 35¢, $7.47") and coins_left(tab) == 10
   expect tab.stored(:local, "bests") == `{"exact":[[1,0]]}`
+}
+
+test "a coin that's picked while the attendant waits is the player's next, and not the attendant's" {
+  tab = open_game()
+  tab.click("Show me")
+  wait(500ms)
+  tab.press("3")
+  expect tab.attribute("Dime, 6 left", "aria-pressed") == "true"
+  expect text_of(tab, "#speech") == "Watch the attendant drop a quarter."
+  wait(5s)
+  expect stock(tab) == "×7 ×6 ×6 ×2 ×2"
+  expect text_of(tab, ".counter h2") == "Pip" and order(tab) == "Owed 61¢, Fallen 0¢, To go 61¢"
+
+  tab.press("down")
+  expect stock(tab) == "×7 ×6 ×5 ×2 ×2"
+  expect tab.stored(:local, "progress/1") == save_of(1, [:show_me, :drop_coin(:dime, 220)])
+}
+
+test "an order is paid as usual though the brake stops the attendant's last push" {
+  set_time_limit(3m)
+  tab = open_game("/?shift=4993")
+  for _ in 0..4 { show_me(tab) }
+  expect order(tab) == "Owed 10¢, Fallen 0¢, To go 10¢" and par_line(tab).contains("Par 2")
+  tab.click("Show me")
+  expect becomes_true(6s, () => par_line(tab).contains("2 drops"))
+
+  // Any other push is over within two seconds, and the brake comes on after four.
+  wait(3500ms)
+  expect text_of(tab, "#speech") == "Wait for the shelf to stop…"
+  wait(3500ms)
+  for _ in 0..2 {
+    expect tab.texts(css("#queue b"))[4..] == ["10¢ with help"]
+    expect text_of(tab, ".counter h2") == "Auntie Lin" and order(tab).starts_with("Owed 26¢")
+    expect audit(tab).ends_with(", 86¢, 40¢, 35¢, $7.49")
+    tab.reload()
+  }
 }

@@ -159,3 +159,12 @@ test "an older game's skipped moves don't keep the next drop from its bonus" {
     tab.reload()
   }
 }
+
+test "an order of 2¢ in par brings a tip of just that, and the whole bonus" {
+  tab = open_game("/?shift=6")
+  expect text_of(tab, ".counter h2") == "Dot" and order(tab) == "Owed 2¢, Fallen 0¢, To go 2¢"
+  expect text_of(tab, ".total dd") == "$7.86"
+  drop_at(tab, :dime, 180)
+  expect text_of(tab, "#speech") == "Exact change in par! You get a 2¢ tip and a 5¢ bonus."
+  expect audit(tab).ends_with(", 0¢, 0¢, 35¢, 42¢, $7.86") and reserve(tab) == "42¢"
+}

@@ -1,6 +1,7 @@
 import test_tabs { css, wait }
 import ./helpers {
-  spend_chances, aim, canvas, drop_at, full_stock, open_game, resume_after, stock, whole_shift,
+  spend_chances, aim, canvas, drop_at, full_stock, open_game, resume_after, serve, stock,
+  whole_shift,
 }
 
 with test_tabs
@@ -151,4 +152,13 @@ test "a double click that closes a dialog makes no move on any control behind it
   tab.double_click(help)
   expect tab.count(help) == 0
   expect stock(tab) == full_stock and tab.is_enabled("Peek, 3 left")
+}
+
+test "a coin that ran out is the chosen one again once a second chance has given it back" {
+  tab = open_game()
+  for _ in 0..2 { serve(tab, :half, 220) }
+  expect tab.attribute("Penny, 7 left", "aria-pressed") == "true"
+  tab.click("Second chance")
+  expect tab.attribute("Half, 2 left", "aria-pressed") == "true"
+  expect tab.attribute("Penny, 7 left", "aria-pressed") == "false"
 }

@@ -112,3 +112,12 @@ test "pressing Enter through the shifts doesn't throw away an ended game on the 
   cause_avalanches(tab)
   expect tab.is_focused("Try it again")
 }
+
+test "the last shift has no next one, in the header or in its summary" {
+  tab = open_game("/?shift=9999")
+  expect tab.is_disabled("Next shift")
+  drop_at(tab, :half, 220)
+  expect order(tab) == "Owed 10¢, Fallen 60¢, Over 50¢"
+  expect text_of(tab, ".summary h2") == "Your reserve is gone"
+  expect text_of(tab, ".summary button") == "Second chance, Try it again"
+}

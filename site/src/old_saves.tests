@@ -1,0 +1,23 @@
+// Saves that earlier versions of the page wrote.
+import test_tabs
+import ./helpers { audit, drop_at, open_game, order, par_line, text_of }
+
+with test_tabs
+
+test "a game from before bonuses gets what little its house has, and is stored with its count" {
+  set_time_limit(2m)
+  tab = open_game()
+  tab.store(:local, "progress/1", `{"number":1,"moves":[{"drop_coin":["nickel",80]}]}`)
+  tab.visit("/?shift=1")
+  expect text_of(tab, ".counter h2") == "Pip" and order(tab).starts_with("Owed 16¢")
+  expect par_line(tab) == "2 of 8 · Par 2 · 0 drops" and audit(tab).ends_with(", 1¢, 34¢, $7.07")
+
+  drop_at(tab, :nickel, 320)
+  tab.reload()
+  drop_at(tab, :nickel, 405)
+  expect text_of(tab, "#speech") == "Exact change in par! You get a 5¢ tip and a 1¢ bonus."
+  expect audit(tab).ends_with(", 0¢, 40¢, $7.07")
+  expect tab.stored(:local, "progress/1")
+    == `{"number":1,"moves":[{"drop_coin":["nickel",80]},{"drop_coin":["nickel",320]},`
+      + `{"drop_coin":["nickel",405]}],"older_moves":1}`
+}
