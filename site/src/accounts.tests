@@ -1,5 +1,6 @@
 import test_tabs { wait }
-import ./helpers { drop_at, open_game, serve, text_of }
+import ./helpers { drop_at, open_game, resume_after, serve, text_of }
+import ./shift { Move }
 
 with test_tabs
 
@@ -32,4 +33,24 @@ test "a low reserve has its own color, until it has been built up again" {
   expect text_of(tab, ".reserve.low #reserve") == "5¢"
   serve(tab, :nickel, 220)
   expect text_of(tab, ".reserve:not(.low) #reserve") == "15¢"
+}
+
+test "the queue colors an order by how it went" {
+  set_time_limit(2m)
+  nickel = Move.drop_coin(:nickel, 40)
+  (moves, words, selector): (List<Move>, Str, Str) = each(
+    ([nickel], "25¢ in par", ".exact:not(.helped)"),
+    ([:drop_coin(:penny, 420), nickel], "25¢ exactly", ".exact:not(.helped)"),
+    ([:show_me], "25¢ with help", ".helped:not(.exact)"),
+    ([:drop_coin(:half, 20)], "10¢ over", ":not(.exact, .helped)"),
+    (
+      [:show_me, :second_chance, :drop_coin(:half, 20)],
+      "10¢ over with help",
+      ":not(.exact, .helped)",
+    ),
+  )
+
+  tab = open_game()
+  resume_after(tab, 1, moves)
+  expect text_of(tab, "#queue b{selector}") == words
 }

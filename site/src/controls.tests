@@ -1,8 +1,9 @@
 import test_tabs { css, wait }
 import ./helpers {
-  spend_chances, aim, canvas, drop_at, full_stock, open_game, resume_after, serve, stock,
+  spend_chances, aim, canvas, drop_at, full_stock, open_game, resume_after, save_of, serve, stock,
   whole_shift,
 }
+import ./shelf { Aim }
 
 with test_tabs
 
@@ -89,14 +90,18 @@ test "the wall is drawn out over the felt, and then goes home" {
 }
 
 test "at a rail, the first press of an arrow already moves the coin" {
-  tab = open_game()
-  aim(tab, :half, 0)
-  tab.press("right")
-  tab.press("down")
+  set_time_limit(2m)
 
-  // A half's radius is 39, so 40 is the first notch that the rail doesn't hold it back from.
-  expect tab.stored(:local, "progress/1")
-    == `{"number":1,"moves":[{"drop_coin":["half",40]}],"older_moves":0}`
+  // A half's radius is 39, so 40 is the first notch that the rail doesn't hold it back from. A
+  // dime's is 19.
+  (coin, rail, key, at): (Coin, Int, Str, Aim) =
+    each((:half, 0, "right", 40), (:half, 440, "left", 400), (:dime, 0, "right", 20))
+
+  tab = open_game()
+  aim(tab, coin, rail)
+  tab.press(key)
+  tab.press("down")
+  expect tab.stored(:local, "progress/1") == save_of(1, [:drop_coin(coin, at)])
 }
 
 test "a double click on Keep playing drops no coin" {

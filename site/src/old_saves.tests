@@ -21,3 +21,14 @@ test "a game from before bonuses gets what little its house has, and is stored w
     == `{"number":1,"moves":[{"drop_coin":["nickel",80]},{"drop_coin":["nickel",320]},`
       + `{"drop_coin":["nickel",405]}],"older_moves":1}`
 }
+
+// No page wrote such a save, since a game's first move is always accepted.
+test "a game from before bonuses with no accepted move keeps its empty house and its count" {
+  tab = open_game()
+  tab.store(:local, "progress/1", `{"number":1,"moves":["second_chance"]}`)
+  tab.reload()
+  drop_at(tab, :nickel, 40)
+  expect text_of(tab, "#queue b") == "25¢ exactly" and audit(tab).ends_with(", 0¢, 40¢, $7.07")
+  expect tab.stored(:local, "progress/1")
+    == `{"number":1,"moves":[{"drop_coin":["nickel",40]}],"older_moves":1}`
+}
