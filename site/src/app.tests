@@ -1,7 +1,8 @@
-import test_tabs { BoundingBox, BrowserTab, css, open_blank_tab, wait }
+import test_tabs { BoundingBox, BrowserTab, css, wait }
 import ./coins { Coin }
 import ./helpers {
-  aim, canvas, drop_at, full_stock, open_game, order, resume_after, stock, text_of, whole_shift,
+  aim, break_reserve, canvas, full_stock, open_game, order, resume_after, save_of, stock, text_of,
+  two_halves, whole_shift,
 }
 import ./shelf { Aim }
 import ./shift { Move }
@@ -67,8 +68,7 @@ test "on a phone that's held sideways, a coin can be aimed and dropped without s
   tab.click("Drop")
   wait(2s)
   expect order(tab) == "Owed 25¢, Fallen 25¢, To go 0¢"
-  expect tab.stored(:local, "progress/1")
-    == `{"number":1,"moves":[{"drop_coin":["nickel",40]}],"older_moves":0}`
+  expect tab.stored(:local, "progress/1") == save_of(1, [:drop_coin(:nickel, 40)])
 }
 
 const counter_parts: List<Str> = [".portrait", ".counter hgroup", "#order dd", "#speech"]
@@ -115,10 +115,7 @@ fn expect_fit_in_wide_windows(tab: BrowserTab, machine: [Str]) {
 // A touch screen has larger buttons, and this shift has the longest number and the longest remark.
 test "all that's needed to play is in view at once, in any window that's wider than it's tall" {
   set_time_limit(3m)
-  tab = open_blank_tab()
-  if each(false, true) { tab.add_touch_screen() }
-  tab.visit("/?shift=9998")
-  tab.set_frame_rate(4)
+  tab = open_game("/?shift=9998", is_touch: each(false, true))
   expect_fit_in_wide_windows(tab, ["canvas"])
 }
 
@@ -126,15 +123,13 @@ test "all that's needed to play is in view at once, in any window that's wider t
 fn open_fullest_summary(tab: BrowserTab, moves: List<Move>) {
   tab.store(:local, "bests", `{"exact":[[9998,8]]}`)
   resume_after(tab, 9998, [:show_me, :second_chance] + moves)
-  tab.set_frame_rate(4)
   expect tab.is_visible("Your best on this shift is 8.")
   expect tab.count(css(".summary p")) == 5 and tab.count(css(".summary button")) == 3
 }
 
 test "the summary and its buttons are in view, in any window that's wider than it's tall" {
   set_time_limit(3m)
-  tab = open_blank_tab()
-  if each(false, true) { tab.add_touch_screen() }
+  tab = open_game(is_touch: each(false, true))
   open_fullest_summary(tab, whole_shift(9998, 6))
   expect_fit_in_wide_windows(tab, [".summary"])
 }
@@ -151,8 +146,7 @@ fn wordiest_ending() -> List<Move> {
 
 test "so are the longest headline and the longest verdict, with a touch screen's larger buttons" {
   set_time_limit(3m)
-  tab = open_blank_tab()
-  tab.add_touch_screen()
+  tab = open_game(is_touch: true)
   open_fullest_summary(tab, wordiest_ending())
   expect text_of(tab, ".summary h2") == "Your reserve is gone"
   expect text_of(tab, "#speech").contains("too much with help, and your reserve had only")
@@ -165,11 +159,7 @@ test "after two halves down the middle, all of the summary's buttons are in the 
   tab = open_game()
   tab.resize(width, height)
   expect_in_view(tab, width, height, ["canvas", ".stock", ".again", ".show-me", ".peek", ".drop"])
-  for _ in 0..2 {
-    drop_at(tab, :half, 220)
-    wait(3s)
-  }
-
+  break_reserve(tab)
   expect text_of(tab, ".summary button") == "Second chance, Try it again, On to shift 2"
   expect_in_view(tab, width, height, ["header button", ".summary button", ".controls button"])
 }
@@ -177,11 +167,8 @@ test "after two halves down the middle, all of the summary's buttons are in the 
 test "the question and both of its answers are wholly in a small window" {
   set_time_limit(2m)
   (width, height) = each((667, 375), (375, 553))
-  tab = open_blank_tab()
-  if each(false, true) { tab.add_touch_screen() }
-  tab.resize(width, height)
-  resume_after(tab, 1, [:drop_coin(:half, 220), :drop_coin(:half, 220)])
-  tab.set_frame_rate(4)
+  tab = open_game(is_touch: each(false, true), size: (width, height))
+  resume_after(tab, 1, two_halves)
   for button in ["Try it again", "Start over"] {
     tab.click(button)
     expect_in_view(tab, width, height, ["dialog[open]"])
@@ -204,18 +191,15 @@ fn expect_fit_in_upright_windows(tab: BrowserTab, machine: [Str]) {
 
 test "in an upright window, the help and the fullest summary are in view with Peek and Drop" {
   set_time_limit(2m)
-  tab = open_blank_tab()
-  if each(false, true) { tab.add_touch_screen() }
+  tab = open_game(is_touch: each(false, true))
   open_fullest_summary(tab, each(whole_shift(9998, 6), wordiest_ending()))
   expect_fit_in_upright_windows(tab, [".summary"])
 }
 
 test "the bonus's verdict and the fullest reserve fit in every window" {
   set_time_limit(3m)
-  tab = open_blank_tab()
-  tab.add_touch_screen()
+  tab = open_game(is_touch: true)
   resume_after(tab, 9998, whole_shift(9998, 8))
-  tab.set_frame_rate(4)
   expect text_of(tab, "#speech").ends_with("bonus.")
     and text_of(tab, "#reserve").starts_with("$1.1")
   expect_fit_in_wide_windows(tab, [".summary"])
@@ -224,10 +208,8 @@ test "the bonus's verdict and the fullest reserve fit in every window" {
 
 test "so does the count of a customer who has been shown and has the longest name" {
   set_time_limit(3m)
-  tab = open_blank_tab()
-  tab.add_touch_screen()
+  tab = open_game(is_touch: true)
   resume_after(tab, 3, [:show_me, :second_chance])
-  tab.set_frame_rate(4)
   expect text_of(tab, ".counter hgroup") == "Great Zoltan 1 of 8 · Par 1 · 0 drops · with help"
   expect_fit_in_wide_windows(tab, ["canvas"])
   expect_fit_in_upright_windows(tab, ["canvas"])

@@ -1,7 +1,7 @@
 import test_tabs { BrowserTab, becomes_true, css, wait }
 import ./helpers {
   audit, canvas, drop_at, full_stock, open_game, order, par_line, resume_after, save_of, serve,
-  stock, text_of,
+  stock, text_of, throw_away,
 }
 
 with test_tabs
@@ -80,7 +80,7 @@ test "until the order is settled my controls do nothing, and a peek that was sho
   expect text_of(tab, "#queue b") == "25¢ in par, 7¢ with help" and tab.is_enabled("Peek, 2 left")
   tab.press("down")
   expect tab.stored(:local, "progress/1")
-    == `{"number":1,"moves":[{"drop_coin":["nickel",40]},"peek","show_me",{"drop_coin":["nickel",220]}],"older_moves":0}`
+    == save_of(1, [:drop_coin(:nickel, 40), :peek, :show_me, :drop_coin(:nickel, 220)])
 }
 
 test "a customer stays helped after a second chance, and leaving partway counts all the work" {
@@ -112,8 +112,7 @@ test "a customer stays helped after a second chance, and leaving partway counts 
 test "starting over sends the attendant away" {
   tab = open_game()
   tab.click("Show me")
-  tab.click("Start over")
-  tab.click("Give it up")
+  throw_away(tab)
   wait(3s)
   expect stock(tab) == full_stock
   drop_at(tab, :nickel, 40)

@@ -1,5 +1,9 @@
 import test_tabs { BrowserTab, css, wait }
-import ./helpers { audit, drop_at, open_game, order, par_line, resume_after, serve, text_of }
+import ./helpers {
+  audit, drop_at, open_game, open_old_save, order, par_line, resume_after, serve, text_of,
+  throw_away,
+}
+import ./shift { Move }
 
 with test_tabs
 
@@ -93,18 +97,10 @@ test "beating par earns the bonus too, which can save a shift, and the summary c
   }
 }
 
-// Opens a game as the page saved it before there were bonuses.
-fn open_older_game(number: Int, moves: Str, key: Str = "progress/1") -> BrowserTab {
-  tab = open_game()
-  tab.store(:local, key, "\{\"number\":{number},\"moves\":[{moves}]\}")
-  tab.visit("/?shift={number}")
-  tab
-}
-
 test "an older game stays ended, though a bonus would have saved it, until a second chance" {
   set_time_limit(2m)
-  moves = `{"drop_coin":["half",360]},{"drop_coin":["nickel",220]},{"drop_coin":["half",220]}`
-  tab = open_older_game(2, moves, key: each("progress", "progress/2"))
+  moves: List<Move> = [:drop_coin(:half, 360), :drop_coin(:nickel, 220), :drop_coin(:half, 220)]
+  tab = open_old_save(each("progress", "progress/2"), 2, moves)
   expect text_of(tab, "#speech") == "13¢ too much, and your reserve had only 10¢."
   expect text_of(tab, ".summary p") == "1 of 8 paid exactly, with 0¢ in reserve."
 
@@ -114,7 +110,7 @@ test "an older game stays ended, though a bonus would have saved it, until a sec
 }
 
 test "an older game keeps its total, and earns bonuses from now on" {
-  tab = open_older_game(1, `{"drop_coin":["half",20]}`)
+  tab = open_old_save("progress/1", 1, [:drop_coin(:half, 20)])
   expect audit(tab).ends_with("35¢, 10¢, 25¢, $7.07")
   drop_at(tab, :nickel, 20)
   for _ in 0..2 {
@@ -126,31 +122,29 @@ test "an older game keeps its total, and earns bonuses from now on" {
 
 test "an older game's house may have no bonus to pay, until the shift is started over" {
   set_time_limit(2m)
-  tab = open_older_game(1, `{"drop_coin":["nickel",40]}`)
+  tab = open_old_save("progress/1", 1, [:drop_coin(:nickel, 40)])
   expect reserve(tab) == "40¢" and text_of(tab, "#queue b") == "25¢ exactly"
   tab.press("a")
   drop_at(tab, :nickel, 40)
   expect text_of(tab, "#speech") == "Exact change in par! You get a 5¢ tip, but the house is empty."
   expect audit(tab) == "$3.80, $2.67, 0¢, 20¢, 0¢, 40¢, $7.07"
 
-  tab.click("Start over")
-  tab.click("Give it up")
+  throw_away(tab)
   tab.reload()
   drop_at(tab, :nickel, 40)
   expect audit(tab) == "$3.80, $2.67, 0¢, 20¢, 35¢, 45¢, $7.47"
 }
 
 test "giving up an older game leaves another tab's newer one, though their moves are the same" {
-  older = open_older_game(1, `{"drop_coin":["nickel",40]}`)
+  older = open_old_save("progress/1", 1, [:drop_coin(:nickel, 40)])
   resume_after(open_game(), 1, [:drop_coin(:nickel, 40)])
-  older.click("Start over")
-  older.click("Give it up")
+  throw_away(older)
   older.reload()
   expect reserve(older) == "45¢"
 }
 
 test "an older game's skipped moves don't keep the next drop from its bonus" {
-  tab = open_older_game(1, `{"drop_coin":["half",20]},"peek","peek"`)
+  tab = open_old_save("progress/1", 1, [:drop_coin(:half, 20), :peek, :peek])
   expect tab.is_disabled("Peek, 2 left")
   drop_at(tab, :nickel, 20)
   for _ in 0..2 {

@@ -1,7 +1,7 @@
 import test_tabs { css, wait }
 import ./helpers {
-  spend_chances, aim, canvas, drop_at, full_stock, open_game, resume_after, save_of, serve, stock,
-  whole_shift,
+  aim, break_reserve, canvas, drop_at, full_stock, open_game, resume_after, save_of, spend_chances,
+  stock, whole_shift,
 }
 import ./shelf { Aim }
 
@@ -41,8 +41,7 @@ test "a press that's dragged across the machine drops where it's let go, and a t
   wait(2s)
   aim(tab, :dime, 300)
   tab.pointer_up()
-  expect tab.stored(:local, "progress/1")
-    == `{"number":1,"moves":[{"drop_coin":["dime",300]}],"older_moves":0}`
+  expect tab.stored(:local, "progress/1") == save_of(1, [:drop_coin(:dime, 300)])
 }
 
 test "a finger aims, and the button drops" {
@@ -161,7 +160,7 @@ test "a double click that closes a dialog makes no move on any control behind it
 
 test "a coin that ran out is the chosen one again once a second chance has given it back" {
   tab = open_game()
-  for _ in 0..2 { serve(tab, :half, 220) }
+  break_reserve(tab)
   expect tab.attribute("Penny, 7 left", "aria-pressed") == "true"
   tab.click("Second chance")
   expect tab.attribute("Half, 2 left", "aria-pressed") == "true"

@@ -1,6 +1,7 @@
-import test_tabs { css, open_blank_tab, wait }
+import test_tabs { css, wait }
 import ./helpers {
-  canvas, drop_at, full_stock, open_game, order, resume_after, stock, text_of, whole_shift,
+  canvas, drop_at, full_stock, open_game, order, resume_after, stock, text_of, throw_away,
+  whole_shift,
 }
 
 with test_tabs
@@ -20,18 +21,14 @@ test "starting over asks first, and leaves nothing of the customer who was going
   tab.click("Start over")
   tab.click("Keep playing")
   expect text_of(tab, "#reserve") == "45¢"
-  tab.click("Start over")
-  tab.click("Give it up")
+  throw_away(tab)
   wait(3s)
   expect stock(tab) == full_stock and order(tab) == "Owed 25¢, Fallen 0¢, To go 25¢"
   expect text_of(tab, "#reserve") == "35¢" and tab.color_at(canvas, 300.0, 549.0).r < 60
 }
 
 test "a reserve of over a dollar doesn't make a phone's header wrap" {
-  tab = open_blank_tab()
-  tab.add_touch_screen()
-  tab.visit("/")
-  tab.resize(390, 800)
+  tab = open_game(is_touch: true, size: (390, 800))
   height = tab.bounding_box(css("header")).height
   resume_after(tab, 1, whole_shift(1, 8))
   expect tab.is_visible("Reserve $1.15") and tab.bounding_box(css("header")).height == height

@@ -1,6 +1,6 @@
 import json
 import random
-import test_tabs { BrowserTab, css, open_tab, wait }
+import test_tabs { BrowserTab, css, open_blank_tab, role, wait }
 import ./coins { Coin }
 import ./shelf { Aim }
 import ./shift { Move, Shift, ShiftNumber }
@@ -8,20 +8,41 @@ import ./shift { Move, Shift, ShiftNumber }
 pub const canvas = css("canvas")
 
 // In a test's usual window the canvas is 600 pixels wide, so a pixel is one unit of the picture.
-pub fn open_game(address: Str = "/") -> BrowserTab {
-  tab = open_tab(address)
+pub fn open_game(
+  address: Str = "/",
+  is_touch: Bool = false,
+  size: (Int, Int)? = none,
+) -> BrowserTab {
+  tab = open_blank_tab()
+  if is_touch { tab.add_touch_screen() }
+  if size is some((width, height)) { tab.resize(width, height) }
+  tab.visit(address)
   tab.set_frame_rate(4)
   tab
 }
 
-pub fn save_of(number: Int, moves: List<Move>) -> Text {
-  json.fill(`{"number":?,"moves":?,"older_moves":0}`, number, moves)
+// A game as the page saves it today.
+pub fn save_of(number: Int, moves: List<Move>, older_moves: Int = 0) -> Text {
+  json.fill(`{"number":?,"moves":?,"older_moves":?}`, number, moves, older_moves)
+}
+
+// A game as the page saved it before there were bonuses.
+pub fn old_save_of(number: Int, moves: List<Move>) -> Text {
+  json.fill(`{"number":?,"moves":?}`, number, moves)
 }
 
 // Reloads the page as if the player had made these moves, which is quicker than making them.
 pub fn resume_after(tab: BrowserTab, number: Int, moves: List<Move>) {
   tab.store(:local, "progress/{number}", save_of(number, moves))
   tab.visit("/?shift={number}")
+}
+
+// Opens an old save from under `key`. Before each shift had a key of its own, that was "progress".
+pub fn open_old_save(key: Str, number: Int, moves: List<Move>) -> BrowserTab {
+  tab = open_game()
+  tab.store(:local, key, old_save_of(number, moves))
+  tab.visit("/?shift={number}")
+  tab
 }
 
 // How many coins of each kind the buttons offer, from the penny to the half.
@@ -59,6 +80,21 @@ pub fn text_of(tab: BrowserTab, selector: Str) -> Text { tab.texts(css(selector)
 pub fn serve(tab: BrowserTab, coin: Coin, at: Int) {
   drop_at(tab, coin, at)
   wait(2500ms)
+}
+
+// These end a fresh shift 1, by breaking its reserve.
+pub const two_halves: List<Move> = [:drop_coin(:half, 220), :drop_coin(:half, 220)]
+
+// Drops those two halves by hand.
+pub fn break_reserve(tab: BrowserTab) {
+  for _ in 0..2 { serve(tab, :half, 220) }
+}
+
+// Presses a button that starts over, and says yes. The test fails if no question is asked.
+pub fn throw_away(tab: BrowserTab, button: Str = "Start over") {
+  // By its name alone, a button in the header can't be told from its tooltip.
+  tab.click(role(:button, button))
+  tab.click("Give it up")
 }
 
 // The shelf, the coins to drop, the change, the customers', the house's, the reserve and the total.

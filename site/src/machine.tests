@@ -1,19 +1,12 @@
 // Aiming on a touch screen that's too short to show Drop without scrolling.
 import random
-import test_tabs { BrowserTab, open_blank_tab, wait }
-import ./helpers { canvas, full_stock, save_of, spot_of, stock, text_of }
+import test_tabs { BrowserTab, wait }
+import ./helpers { canvas, full_stock, open_game, save_of, spot_of, stock, text_of }
 import ./shift { Move }
 
 with test_tabs
 
-fn open_on_phone(width: Int, height: Int) -> BrowserTab {
-  tab = open_blank_tab()
-  tab.add_touch_screen()
-  tab.resize(width, height)
-  tab.visit("/")
-  tab.set_frame_rate(4)
-  tab
-}
+const short_phone = (390, 664)
 
 fn touch(tab: BrowserTab, at: Int, finger: Int = 1) {
   (x, y) = spot_of(tab, at)
@@ -40,8 +33,7 @@ fn expect_drop_to_pay_in_par(tab: BrowserTab) {
 
 test "swiping over the machine to reach Drop keeps the aim" {
   set_time_limit(2m)
-  (width, height) = each((390, 664), (375, 553))
-  tab = open_on_phone(width, height)
+  tab = open_game(is_touch: true, size: each(short_phone, (375, 553)))
   tap_at(tab, 40)
   expect text_of(tab, "#forecast") == "At least 25¢ will fall, 2¢ on the brink"
 
@@ -55,7 +47,7 @@ test "swiping over the machine to reach Drop keeps the aim" {
 }
 
 test "a sideways drag aims where the finger is lifted, and drops nothing" {
-  tab = open_on_phone(390, 664)
+  tab = open_game(is_touch: true, size: short_phone)
   tap_at(tab, 400)
   drag_sideways(tab, 220, 40)
   expect stock(tab) == full_stock
@@ -78,7 +70,7 @@ fn swipe(tab: BrowserTab, by: F64, fingers: Int, edit rng: random.Rng) {
 test "however the chute was aimed, the coin lands there after any scrolling" {
   set_time_limit(3m)
   var rng = random.new(each(1, 2)), at = 220, moves = List<Move>()
-  tab = open_on_phone(390, 664)
+  tab = open_game(is_touch: true, size: short_phone)
   tab.press("1")
   for round in 0..6 {
     // The first coin is dropped where the chute starts.
@@ -104,7 +96,7 @@ test "however the chute was aimed, the coin lands there after any scrolling" {
 test "a touch that scrolls keeps the player's own aim, whenever the attendant is called" {
   set_time_limit(2m)
   is_called_first = each(true, false)
-  tab = open_on_phone(390, 664)
+  tab = open_game(is_touch: true, size: short_phone)
   tap_at(tab, 100)
   if is_called_first { tab.press("s") }
   touch(tab, 300)
@@ -118,7 +110,7 @@ test "a touch that scrolls keeps the player's own aim, whenever the attendant is
 }
 
 test "the wheel leaves the aim alone, though the machine moves under the pointer" {
-  tab = open_on_phone(390, 664)
+  tab = open_game(is_touch: true, size: short_phone)
   helpers.aim(tab, :nickel, 300)
   tab.press("left")
   tab.scroll_by(canvas, 0.0, 100.0)

@@ -1,9 +1,10 @@
 // Saves that earlier versions of the page wrote.
 import test_tabs
-import ./helpers { audit, drop_at, open_game, order, par_line, text_of }
+import ./helpers { audit, drop_at, open_game, open_old_save, order, par_line, save_of, text_of }
 
 with test_tabs
 
+// Both saves are spelled out here, to the letter.
 test "a game from before bonuses gets what little its house has, and is stored with its count" {
   set_time_limit(2m)
   tab = open_game()
@@ -24,11 +25,8 @@ test "a game from before bonuses gets what little its house has, and is stored w
 
 // No page wrote such a save, since a game's first move is always accepted.
 test "a game from before bonuses with no accepted move keeps its empty house and its count" {
-  tab = open_game()
-  tab.store(:local, "progress/1", `{"number":1,"moves":["second_chance"]}`)
-  tab.reload()
+  tab = open_old_save("progress/1", 1, [:second_chance])
   drop_at(tab, :nickel, 40)
   expect text_of(tab, "#queue b") == "25¢ exactly" and audit(tab).ends_with(", 0¢, 40¢, $7.07")
-  expect tab.stored(:local, "progress/1")
-    == `{"number":1,"moves":[{"drop_coin":["nickel",40]}],"older_moves":1}`
+  expect tab.stored(:local, "progress/1") == save_of(1, [:drop_coin(:nickel, 40)], older_moves: 1)
 }

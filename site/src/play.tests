@@ -3,7 +3,7 @@
 import random
 import test_tabs { BrowserTab, css, role, wait }
 import ./coins { money }
-import ./helpers { open_game, stock, text_of }
+import ./helpers { open_game, stock, text_of, throw_away }
 
 with test_tabs
 
@@ -82,9 +82,14 @@ fn Model.start_afresh(edit self, edit player: Player, ended_button: Str) {
   let_finish(player)
   (number, moves) = (player.shown.number, copy player.shown.moves)
   is_over = player.shown.game.phase is :over(_)
-  player.tab.click(role(:button, if is_over { ended_button } else { "Start over" }))
+  button = if is_over { ended_button } else { "Start over" }
   is_asked = if is_over { player.shown.chances_left() > 0 } else { not moves.is_empty() }
-  if is_asked { player.tab.click("Give it up") }
+  if is_asked {
+    throw_away(player.tab, button: button)
+  } else {
+    player.tab.click(role(:button, button))
+  }
+
   if @games.get(number)?.moves == moves { @games[number] = Shift(number) }
   @latest = number
   player.shown = Shift(number)

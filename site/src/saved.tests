@@ -1,9 +1,20 @@
 import test_tabs { BrowserTab, wait }
+import ./coins { Coin }
 import ./helpers {
-  canvas, drop_at, full_stock, open_game, order, resume_after, save_of, stock, text_of, whole_shift,
+  break_reserve, canvas, drop_at, full_stock, old_save_of, open_game, order, resume_after, save_of,
+  stock, text_of, throw_away, two_halves, whole_shift,
 }
 
 with test_tabs
+
+// The other tests build their saves with `save_of`, so this is what holds the spelling of a move.
+test "a save spells out each kind of move and of coin as it always has" {
+  drops = Coin.all.map(coin => Move.drop_coin(coin, 40))
+  expect save_of(12, drops + [:peek, :second_chance, :show_me])
+    == `{"number":12,"moves":[{"drop_coin":["penny",40]},{"drop_coin":["nickel",40]},`
+      + `{"drop_coin":["dime",40]},{"drop_coin":["quarter",40]},{"drop_coin":["half",40]},`
+      + `"peek","second_chance","show_me"],"older_moves":0}`
+}
 
 test "reloading in the middle of a push doesn't take back the drop or the peek" {
   tab = open_game()
@@ -65,8 +76,7 @@ test "a shift that's given up sets no best" {
   tab = open_game()
   drop_at(tab, :nickel, 40)
   expect text_of(tab, "#queue b") == "25¢ in par"
-  tab.click("Start over")
-  tab.click("Give it up")
+  throw_away(tab)
   expect finish(tab, 1, 0) == "0"
 }
 
@@ -107,8 +117,7 @@ test "a link to another shift starts it afresh, and it's not the latest until a 
 test "a shift that was given up doesn't come back after a reload" {
   tab = open_game()
   drop_at(tab, :nickel, 220)
-  tab.click("Start over")
-  tab.click("Give it up")
+  throw_away(tab)
   tab.reload()
   expect stock(tab) == full_stock
 }
@@ -137,8 +146,8 @@ test "no button loses another tab's unfinished shift, and one that leads to it r
   for button in buttons {
     resume_after(tab, number, moves)
     tab.store(:local, "progress/2", unfinished)
-    tab.click(button)
-    if not moves.is_empty() and button is "Start over" | "Try it again" { tab.click("Give it up") }
+    is_asked = not moves.is_empty() and button is "Start over" | "Try it again"
+    if is_asked { throw_away(tab, button: button) } else { tab.click(button) }
 
     has_arrived = number != 2 and text_of(tab, "#shift") == "Shift 2"
     expect stock(tab) == if has_arrived { "×7 ×5 ×6 ×3 ×2" } else { full_stock }
@@ -200,8 +209,7 @@ test "a move in a friend's shift leaves mine as it was, and the arrow back doesn
 test "starting over throws away that shift's game, and no other" {
   tab = open_game()
   play_two_shifts(tab)
-  tab.click("Start over")
-  tab.click("Give it up")
+  throw_away(tab)
   for _ in 0..2 {
     expect text_of(tab, "#shift") == "Shift 2" and stock(tab) == full_stock
     expect order(tab) == "Owed 11¢, Fallen 0¢, To go 11¢"
@@ -214,16 +222,11 @@ test "starting over throws away that shift's game, and no other" {
 
 test "an ended game is kept, with its summary, until it's tried again" {
   tab = open_game()
-  for _ in 0..2 {
-    drop_at(tab, :half, 220)
-    wait(3s)
-  }
-
+  break_reserve(tab)
   tab.click("On to shift 2")
   tab.click("Previous shift")
   expect text_of(tab, ".summary h2") == "Your reserve is gone"
-  tab.click("Try it again")
-  tab.click("Give it up")
+  throw_away(tab, button: "Try it again")
   expect stock(tab) == full_stock and text_of(tab, "#reserve") == "35¢"
 }
 
@@ -250,22 +253,21 @@ test "a drop that's left in mid-push still counts" {
 
 test "the one game that the page used to save outlasts moves elsewhere, until it's given up" {
   tab = open_game()
-  tab.store(:local, "progress", `{"number":1,"moves":[{"drop_coin":["nickel",40]}]}`)
+  tab.store(:local, "progress", old_save_of(1, [:drop_coin(:nickel, 40)]))
   tab.visit("/?shift=3")
   expect stock(tab) == full_stock
   tab.click("Drop")
   tab.visit("/?shift=1")
   expect order(tab) == "Owed 7¢, Fallen 0¢, To go 7¢" and text_of(tab, "#reserve") == "40¢"
 
-  tab.click("Start over")
-  tab.click("Give it up")
+  throw_away(tab)
   tab.reload()
   expect stock(tab) == full_stock
 }
 
 test "the shift and the bests that the page used to save still open" {
   tab = open_game()
-  tab.store(:local, "progress", json.encode(Progress { number: 2, moves: whole_shift(2, 0) }))
+  tab.store(:local, "progress", old_save_of(2, whole_shift(2, 0)))
   tab.store(:local, "bests", `{"exact":[[2,5]]}`)
   tab.visit("/")
   expect text_of(tab, "#shift") == "Shift 2" and tab.is_visible("Your best on this shift is 5.")
@@ -312,7 +314,7 @@ test "a best result outlasts another tab's that's saved at the same moment" {
 test "Back gives back no help, and records an ending that was reached since the page was left" {
   set_time_limit(2m)
   tab = open_game()
-  resume_after(tab, 1, [:drop_coin(:half, 220), :drop_coin(:half, 220)])
+  resume_after(tab, 1, two_halves)
   expect text_of(tab, ".summary p").starts_with("0 of 8")
   tab.visit("/?shift=2")
 

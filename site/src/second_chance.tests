@@ -1,7 +1,7 @@
 import test_tabs { BrowserTab, css, wait }
 import ./helpers {
-  aim, audit, canvas, drop_at, full_stock, open_game, order, resume_after, serve, stock, text_of,
-  whole_shift,
+  aim, audit, break_reserve, canvas, drop_at, full_stock, open_game, open_old_save, order,
+  resume_after, serve, stock, text_of, throw_away, whole_shift,
 }
 
 with test_tabs
@@ -83,9 +83,8 @@ test "the summary's second chance reopens the game, is saved, and leaves the bes
     tab.reload()
   }
 
-  tab.click("Start over")
-  tab.click("Give it up")
-  for _ in 0..2 { serve(tab, :half, 220) }
+  throw_away(tab)
+  break_reserve(tab)
   expect text_of(tab, ".summary p")
     == "0 of 8 paid exactly, with 0¢ in reserve., Your best on this shift is 1."
 }
@@ -98,7 +97,7 @@ test "after three second chances the summary offers none, until the shift is tri
     tab.click("Again ×{left}")
   }
 
-  for _ in 0..2 { serve(tab, :half, 220) }
+  break_reserve(tab)
   for _ in 0..2 {
     tab.press("a")
     expect tab.is_visible("3 second chances used.") and tab.is_disabled("Again ×0")
@@ -120,9 +119,7 @@ test "eight stars aren't a perfect shift after a second chance" {
 }
 
 test "a game that was saved before there were second chances has all three" {
-  tab = open_game()
-  tab.store(:local, "progress/1", `{"number":1,"moves":["peek",{"drop_coin":["nickel",40]}]}`)
-  tab.reload()
+  tab = open_old_save("progress/1", 1, [:peek, :drop_coin(:nickel, 40)])
   expect order(tab) == "Owed 7¢, Fallen 0¢, To go 7¢" and tab.is_enabled("Peek, 2 left")
   tab.click("Again ×3")
   expect_opening(tab, accounts: "$4.00, $2.72, 0¢, 0¢, 0¢, 35¢, $7.07")

@@ -1,19 +1,15 @@
 // "Start over" and "Try it again": when they ask, and which game they throw away.
-import json
 import random
 import test_tabs { BrowserTab, css, role, wait }
 import ./helpers {
-  aim, canvas, full_stock, open_game, order, resume_after, save_of, serve, stock, text_of,
+  aim, break_reserve, canvas, full_stock, old_save_of, open_game, open_old_save, order,
+  resume_after, save_of, serve, stock, text_of, throw_away, two_halves,
 }
 import ./shift { Move }
 
 with test_tabs
 
 const question = css("dialog[open]")
-
-fn break_reserve(tab: BrowserTab) {
-  for _ in 0..2 { serve(tab, :half, 220) }
-}
 
 fn expect_broken_reserve(tab: BrowserTab) {
   expect tab.count(question) == 0 and text_of(tab, ".summary h2") == "Your reserve is gone"
@@ -73,8 +69,7 @@ test "both buttons ask while a second chance is on offer, and declining changes 
     expect_broken_reserve(tab)
   }
 
-  tab.click(each("Start over", "Try it again"))
-  tab.click("Give it up")
+  throw_away(tab, button: each("Start over", "Try it again"))
   expect_fresh(tab, "$7.47")
   tab.reload()
   expect_fresh(tab, "$7.47")
@@ -119,9 +114,8 @@ test "no question outlasts leaving the page, and the next one is about the game 
   set_time_limit(2m)
   (button, leaves_by_back) = each(("Start over", true), ("Try it again", false))
   number = each(1, 2)
-  ended: List<Move> = [:drop_coin(:half, 220), :drop_coin(:half, 220)]
   tab = open_game("/?shift=3")
-  tab.store(:local, "progress/1", save_of(1, ended))
+  tab.store(:local, "progress/1", save_of(1, two_halves))
   tab.visit("/")
   tab.click(button)
   expect tab.count(question) == 1
@@ -137,26 +131,23 @@ test "no question outlasts leaving the page, and the next one is about the game 
   expect text_of(tab, "dialog[open] h2") == "Give up shift {number}?"
   tab.click("Give it up")
   expect tab.stored(:local, "progress/{number}") == save_of(number, [])
-  expect number == 1 or tab.stored(:local, "progress/1") == save_of(1, ended)
+  expect number == 1 or tab.stored(:local, "progress/1") == save_of(1, two_halves)
 }
 
 // One of this game's orders is dealt differently today, so it ends before its last drop.
-const redealt_save =
-  `{"number":692,"moves":[{"drop_coin":["nickel",340]},{"drop_coin":["dime",20]},`
-    + `{"drop_coin":["penny",360]},{"drop_coin":["penny",60]},{"drop_coin":["penny",360]},`
-    + `{"drop_coin":["penny",180]},{"drop_coin":["quarter",380]},{"drop_coin":["quarter",60]},`
-    + `{"drop_coin":["dime",300]}]}`
+const redealt_moves: List<Move> = [
+  :drop_coin(:nickel, 340), :drop_coin(:dime, 20), :drop_coin(:penny, 360), :drop_coin(:penny, 60),
+  :drop_coin(:penny, 360), :drop_coin(:penny, 180), :drop_coin(:quarter, 380),
+  :drop_coin(:quarter, 60), :drop_coin(:dime, 300),
+]
 
 test "an old game that today's orders end early stays thrown away" {
   set_time_limit(2m)
-  tab = open_game()
-  tab.store(:local, "progress", redealt_save)
-  tab.visit("/?shift=692")
+  tab = open_old_save("progress", 692, redealt_moves)
   expect order(tab) == "Owed 25¢, Fallen 63¢, Over 38¢" and text_of(tab, ".total dd") == "$6.22"
   expect text_of(tab, ".summary h2") == "Your reserve is gone"
 
-  tab.click("Try it again")
-  tab.click("Give it up")
+  throw_away(tab, button: "Try it again")
   expect_fresh(tab, "$6.62")
   tab.reload()
   expect_fresh(tab, "$6.62")
@@ -167,10 +158,9 @@ test "an old game that today's orders end early stays thrown away" {
 
 test "a save with a drop after its ending opens without that drop, and stays thrown away" {
   tab = open_game()
-  resume_after(tab, 1, [:drop_coin(:half, 220), :drop_coin(:half, 220), :drop_coin(:penny, 220)])
+  resume_after(tab, 1, two_halves + [:drop_coin(:penny, 220)])
   expect_broken_reserve(tab)
-  tab.click("Start over")
-  tab.click("Give it up")
+  throw_away(tab)
   tab.reload()
   expect_fresh(tab, "$7.47")
 }
@@ -193,22 +183,18 @@ fn any_moves(edit rng: random.Rng) -> List<Move> {
 // Stores moves in one of the three ways that the page has saved them, and opens them.
 fn open_any_save(tab: BrowserTab, number: Int, edit rng: random.Rng) {
   moves = any_moves(edit rng)
-  older_save = json.fill(`{"number":?,"moves":?}`, number, moves)
   older_moves = rng.between(0, moves.size)
-  newer_save = json.fill(`{"number":?,"moves":?,"older_moves":?}`, number, moves, older_moves)
   match number % 3 {
-    0 => tab.store(:local, "progress", older_save)
-    1 => tab.store(:local, "progress/{number}", older_save)
-    else => tab.store(:local, "progress/{number}", newer_save)
+    0 => tab.store(:local, "progress", old_save_of(number, moves))
+    1 => tab.store(:local, "progress/{number}", old_save_of(number, moves))
+    else => tab.store(:local, "progress/{number}", save_of(number, moves, older_moves: older_moves))
   }
 
   tab.visit("/?shift={number}")
 }
 
-fn throw_away(tab: BrowserTab) {
-  is_over = tab.count(css(".summary")) == 1
-  tab.click(role(:button, if is_over { "Try it again" } else { "Start over" }))
-  if tab.count(question) == 1 { tab.click("Give it up") }
+fn nearest_button(tab: BrowserTab) -> Str {
+  if tab.count(css(".summary")) == 1 { "Try it again" } else { "Start over" }
 }
 
 // No game that has begun looks like this, since its first drop can only be taken back at a price.
@@ -235,7 +221,7 @@ test "any save that opens can be thrown away for good, unless another tab has re
   for number in 2..=7 {
     open_any_save(tab, number, edit rng)
     limit_storage(tab, room)
-    throw_away(tab)
+    throw_away(tab, button: nearest_button(tab))
     tab.click(role(:button, "Next shift"))
     tab.click(role(:button, "Previous shift"))
     expect_unplayed(tab)
@@ -250,7 +236,7 @@ test "any save that opens can be thrown away for good, unless another tab has re
     tab.set_storage_full(false)
     other_game = save_of(number, [Move.peek] + any_moves(edit rng))
     tab.store(:local, "progress/{number}", other_game)
-    throw_away(tab)
+    throw_away(tab, button: nearest_button(tab))
     expect tab.stored(:local, "progress/{number}") == other_game
   }
 }

@@ -1,6 +1,6 @@
 import test_tabs { BrowserTab, css, wait }
 import ./helpers {
-  drop_at, full_stock, open_game, order, resume_after, stock, text_of, whole_shift,
+  drop_at, full_stock, open_game, order, resume_after, stock, text_of, throw_away, whole_shift,
 }
 import ./shelf { Aim }
 import ./shift { Move, Shift }
@@ -39,8 +39,7 @@ test "a perfect shift earns eight stars, and stays the best after a bad one" {
   expect text_of(tab, ".summary p") == "8 of 8 paid exactly, with $1.15 in reserve., 8 paid in par."
   expect text_of(tab, ".total dd") == "$7.47" and tab.is_disabled("Drop")
 
-  tab.click("Try it again")
-  tab.click("Give it up")
+  throw_away(tab, button: "Try it again")
   expect stock(tab) == full_stock and order(tab) == "Owed 25¢, Fallen 0¢, To go 25¢"
   tab.reload()
   cause_avalanches(tab)
