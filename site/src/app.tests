@@ -2,8 +2,8 @@ import test_tabs { BoundingBox, BrowserTab, css, wait }
 import ./coins { Coin }
 import ./helpers {
   aim, break_reserve, canvas, full_stock, open_game, order, resume_after, save_of, stock, text_of,
-  two_halves, whole_shift,
 }
+import ./sample_games { drops_of, two_halves, whole_shift }
 import ./shelf { Aim }
 import ./shift { Move }
 
@@ -140,7 +140,7 @@ fn wordiest_ending() -> List<Move> {
     [:nickel, :dime, :half, :half] + List.filled(3, :quarter) + List.filled(4, :dime)
   aims: List<Aim> = [255, 350, 140, 100, 160, 120, 80, 60, 380, 420, 220]
   [Move.show_me]
-    + List.filled_by(aims.size, i => Move.drop_coin(coins[i], aims[i]))
+    + drops_of(coins, aims)
     + [:show_me, :second_chance, :drop_coin(:dime, 320), :drop_coin(:nickel, 80)]
 }
 

@@ -1,8 +1,8 @@
 import test_tabs { css, wait }
 import ./helpers {
-  aim, break_reserve, canvas, drop_at, full_stock, open_game, resume_after, save_of, spend_chances,
-  stock, whole_shift,
+  aim, break_reserve, canvas, drop_at, full_stock, open_game, resume_after, save_of, stock,
 }
+import ./sample_games { spend_chances, whole_shift }
 import ./shelf { Aim }
 
 with test_tabs

@@ -1,8 +1,8 @@
 import test_tabs { becomes_true, role, wait }
 import ./coins { Coin }
 import ./helpers { aim, canvas, drop_at, open_game, order, par_line, resume_after, text_of }
+import ./sample_games { drops_of }
 import ./shelf { Aim }
-import ./shift { Move }
 
 with test_tabs
 
@@ -74,7 +74,7 @@ test "an order is 1¢ and shows no par if the last coin can't push anything off"
   aims: List<Aim> = [275, 290, 25, 440, 30, 325, 155, 5, 220, 80, 265, 335]
     + [160, 335, 220, 385, 275, 15, 140, 190, 315, 195, 300]
   tab = open_game()
-  resume_after(tab, 5049, List.filled_by(aims.size, i => Move.drop_coin(coins[i], aims[i])))
+  resume_after(tab, 5049, drops_of(coins, aims))
   expect order(tab) == "Owed 1¢, Fallen 0¢, To go 1¢"
   expect par_line(tab) == "8 of 8 · 0 drops" and tab.is_disabled("Show me")
 }

@@ -1,5 +1,5 @@
 import random
-import ./helpers { random_drop }
+import ./sample_games { random_drop }
 import ./shift { ShiftNumber }
 
 test "the guide stops short of a whole push, and leaves out the coins that stay put" {

@@ -1,8 +1,8 @@
 import test_tabs { css, wait }
 import ./helpers {
   canvas, drop_at, full_stock, open_game, order, resume_after, stock, text_of, throw_away,
-  whole_shift,
 }
+import ./sample_games { whole_shift }
 
 with test_tabs
 

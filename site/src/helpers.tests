@@ -1,9 +1,8 @@
+// Ways to open the page, play on it and read it.
 import json
-import random
 import test_tabs { BrowserTab, css, open_blank_tab, role, wait }
 import ./coins { Coin }
-import ./shelf { Aim }
-import ./shift { Move, Shift, ShiftNumber }
+import ./shift { Move }
 
 pub const canvas = css("canvas")
 
@@ -82,10 +81,7 @@ pub fn serve(tab: BrowserTab, coin: Coin, at: Int) {
   wait(2500ms)
 }
 
-// These end a fresh shift 1, by breaking its reserve.
-pub const two_halves: List<Move> = [:drop_coin(:half, 220), :drop_coin(:half, 220)]
-
-// Drops those two halves by hand.
+// Ends a fresh shift 1 by hand, with two halves down the middle.
 pub fn break_reserve(tab: BrowserTab) {
   for _ in 0..2 { serve(tab, :half, 220) }
 }
@@ -99,32 +95,3 @@ pub fn throw_away(tab: BrowserTab, button: Str = "Start over") {
 
 // The shelf, the coins to drop, the change, the customers', the house's, the reserve and the total.
 pub fn audit(tab: BrowserTab) -> Text { text_of(tab, "#audit dd") }
-
-// Any coin that's in stock, and any aim. A player like this lasts about 14 drops.
-pub fn random_drop(played: Shift, edit rng: random.Rng) -> (Coin, Aim) {
-  coins = played.game.books.stock
-  (coins[rng.below(coins.size)], rng.between(0, 440))
-}
-
-// The moves of a whole shift, in which the first `careful` customers are paid in par. Then the
-// largest coins go down the middle, which may pay another exactly by luck.
-pub fn whole_shift(number: ShiftNumber, careful: Int) -> List<Move> {
-  var played = Shift(number)
-  while played.game.phase == :aiming {
-    customer = played.game.customer()
-    largest = played.game.books.stock.last() else panic("nobody aims without a coin")
-    drops = if customer < careful { copy played.order.drops } else { [(largest, 220)] }
-    for (coin, aim) in drops {
-      if played.game.customer() == customer and played.play(:drop_coin(coin, aim)) {
-        played.skip_ahead()
-      }
-    }
-  }
-
-  played.moves
-}
-
-// These moves leave a shift as it began, but with no second chance.
-pub fn spend_chances() -> List<Move> {
-  List.filled_by(6, i => if i % 2 == 0 { Move.drop_coin(:penny, 220) } else { Move.second_chance })
-}

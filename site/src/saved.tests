@@ -2,8 +2,9 @@ import test_tabs { BrowserTab, wait }
 import ./coins { Coin }
 import ./helpers {
   break_reserve, canvas, drop_at, full_stock, old_save_of, open_game, order, resume_after, save_of,
-  stock, text_of, throw_away, two_halves, whole_shift,
+  stock, text_of, throw_away,
 }
+import ./sample_games { two_halves, whole_shift }
 
 with test_tabs
 

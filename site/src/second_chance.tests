@@ -1,8 +1,9 @@
 import test_tabs { BrowserTab, css, wait }
 import ./helpers {
   aim, audit, break_reserve, canvas, drop_at, full_stock, open_game, open_old_save, order,
-  resume_after, serve, stock, text_of, throw_away, whole_shift,
+  resume_after, serve, stock, text_of, throw_away,
 }
+import ./sample_games { whole_shift }
 
 with test_tabs
 

@@ -1,7 +1,7 @@
 import random
 import ./books { Receipt }
 import ./game { Ending }
-import ./helpers { random_drop, whole_shift }
+import ./sample_games { every_coin, finish_push, follow_dealer, random_drop, whole_shift }
 import ./shelf { brake_tick }
 
 // Counts the money afresh, with none of the game's own sums or tables.
@@ -77,12 +77,7 @@ test "the dealer's own drops pay all eight customers exactly, and the house has 
   set_time_limit(120s)
   var played = Shift(each(1..=20))
   while played.game.phase == :aiming {
-    for (coin, aim) in copy played.order.drops {
-      expect played.play(:drop_coin(coin, aim))
-      while played.game.phase == :pushing { _ = played.tick() }
-    }
-
-    expect played.game.receipt()?.is_exact() == true
+    follow_dealer(edit played)
     played.call_next()
   }
 
@@ -99,7 +94,9 @@ test "however the shift has gone so far, the next order can be paid in par" (
   while played.game.phase == :aiming {
     if played.game.customer() > checked and not played.order.drops.is_empty() {
       checked = played.game.customer()
-      expect played.order.drops.size <= 3 and pays_in_par(played)
+      expect played.order.drops.size <= 3
+      var trial = copy played
+      follow_dealer(edit trial)
     }
 
     (coin, aim) = random_drop(played, edit rng)
@@ -112,26 +109,16 @@ test "however the shift has gone so far, the next order can be paid in par" (
 test "the first order can be paid though no random rehearsal pushed anything off" {
   number: ShiftNumber =
     each(692, 1373, 1805, 1928, 2340, 2847, 3027, 3320, 3592, 4842, 6244, 6476, 7698, 8009, 9003)
-  expect pays_in_par(Shift(number))
-}
-
-fn pays_in_par(take played: Shift) -> Bool {
-  for (coin, aim) in copy played.order.drops {
-    expect played.play(:drop_coin(coin, aim))
-    while played.game.phase == :pushing { _ = played.tick() }
-  }
-
-  played.game.receipt()?.is_exact() == true
+  var played = Shift(number)
+  follow_dealer(edit played)
 }
 
 test "par leaves out the drops that would come after the order is paid" {
   var played = Shift(1), pars = List<Int>()
   while played.game.phase == :aiming {
     pars.push(played.order.drops.size)
-    for (coin, aim) in copy played.order.drops {
-      expect played.play(:drop_coin(coin, aim))
-      played.skip_ahead()
-    }
+    follow_dealer(edit played)
+    played.call_next()
   }
 
   expect pars == [1, 1, 1, 1, 2, 3, 2, 3]
@@ -167,10 +154,6 @@ test "a replay leaves out the moves that the rules refuse" {
   expect replayed.moves == [:peek, half, half, :peek]
 }
 
-fn finish_push(edit played: Shift) {
-  while played.game.phase == :pushing { _ = played.tick() }
-}
-
 test "a second chance goes back to the customer of the latest drop, who may have left" {
   var played = replay(1, [:drop_coin(:nickel, 220)])
   expect played.play(:drop_coin(:nickel, 20)) and not played.play(:second_chance)
@@ -184,13 +167,10 @@ test "a second chance goes back to the customer of the latest drop, who may have
 
 test "a second chance reopens a game after each kind of ending" {
   set_time_limit(120s)
-  aims: List<Aim> = [140, 400, 380, 200, 20, 220, 140, 280, 200, 380, 380, 220]
-    + [100, 300, 20, 240, 60, 300, 420, 20, 60, 400, 420, 100]
-  coins = Shift(1).game.books.stock
   (ending, moves) = each(
     (Ending.all_served, whole_shift(1, 8)),
     (Ending.reserve_broken, whole_shift(1, 2)),
-    (Ending.out_of_coins, List.filled_by(24, i => Move.drop_coin(coins[i], aims[i]))),
+    (Ending.out_of_coins, every_coin()),
   )
 
   var played = replay(1, moves)

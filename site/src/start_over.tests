@@ -1,10 +1,12 @@
 // "Start over" and "Try it again": when they ask, and which game they throw away.
 import random
 import test_tabs { BrowserTab, css, role, wait }
+import ./coins { Coin }
 import ./helpers {
   aim, break_reserve, canvas, full_stock, old_save_of, open_game, open_old_save, order,
-  resume_after, save_of, serve, stock, text_of, throw_away, two_halves,
+  resume_after, save_of, serve, stock, text_of, throw_away,
 }
+import ./sample_games { drops_of, two_halves }
 import ./shift { Move }
 
 with test_tabs
@@ -134,16 +136,12 @@ test "no question outlasts leaving the page, and the next one is about the game 
   expect number == 1 or tab.stored(:local, "progress/1") == save_of(1, two_halves)
 }
 
-// One of this game's orders is dealt differently today, so it ends before its last drop.
-const redealt_moves: List<Move> = [
-  :drop_coin(:nickel, 340), :drop_coin(:dime, 20), :drop_coin(:penny, 360), :drop_coin(:penny, 60),
-  :drop_coin(:penny, 360), :drop_coin(:penny, 180), :drop_coin(:quarter, 380),
-  :drop_coin(:quarter, 60), :drop_coin(:dime, 300),
-]
-
 test "an old game that today's orders end early stays thrown away" {
   set_time_limit(2m)
-  tab = open_old_save("progress", 692, redealt_moves)
+
+  // One of this game's orders is dealt differently today, so it ends before its last drop.
+  coins: List<Coin> = [:nickel, :dime, :penny, :penny, :penny, :penny, :quarter, :quarter, :dime]
+  tab = open_old_save("progress", 692, drops_of(coins, [340, 20, 360, 60, 360, 180, 380, 60, 300]))
   expect order(tab) == "Owed 25¢, Fallen 63¢, Over 38¢" and text_of(tab, ".total dd") == "$6.22"
   expect text_of(tab, ".summary h2") == "Your reserve is gone"
 

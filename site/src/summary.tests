@@ -1,9 +1,7 @@
 import test_tabs { BrowserTab, css, wait }
-import ./helpers {
-  drop_at, full_stock, open_game, order, resume_after, stock, text_of, throw_away, whole_shift,
-}
-import ./shelf { Aim }
-import ./shift { Move, Shift }
+import ./helpers { drop_at, full_stock, open_game, order, resume_after, stock, text_of, throw_away }
+import ./sample_games { every_coin, follow_dealer, whole_shift }
+import ./shift { Shift }
 
 with test_tabs
 
@@ -11,14 +9,9 @@ with test_tabs
 fn play_perfectly(tab: BrowserTab) {
   var model = Shift(1)
   while model.game.phase == :aiming {
-    served = model.game.receipts.size
-    for (coin, aim) in copy model.order.drops {
-      if model.game.receipts.size > served { break }
-      drop_at(tab, coin, aim)
-      _ = model.play(:drop_coin(coin, aim))
-      model.skip_ahead()
-    }
-
+    for (coin, aim) in model.order.drops { drop_at(tab, coin, aim) }
+    follow_dealer(edit model)
+    model.call_next()
     wait(2500ms)
   }
 }
@@ -62,11 +55,8 @@ test "an order that was overpaid earns no star, even though the reserve covered 
 }
 
 test "the customer who gets the last coin's change is still shown, with their verdict" {
-  aims: List<Aim> = [140, 400, 380, 200, 20, 220, 140, 280, 200, 380, 380, 220]
-    + [100, 300, 20, 240, 60, 300, 420, 20, 60, 400, 420]
-  coins = Shift(1).game.books.stock
   tab = open_game()
-  resume_after(tab, 1, List.filled_by(aims.size, i => Move.drop_coin(coins[i], aims[i])))
+  resume_after(tab, 1, every_coin()[..23])
   expect stock(tab) == "×0 ×0 ×0 ×0 ×1" and text_of(tab, "#reserve") == "39¢"
 
   drop_at(tab, :half, 100)
