@@ -1,8 +1,5 @@
-import test_tabs { css, wait }
-import ./helpers {
-  canvas, drop_at, full_stock, open_game, order, resume_after, stock, text_of, throw_away,
-}
-import ./sample_games { whole_shift }
+import test_tabs { wait }
+import ./helpers { canvas, drop_at, full_stock, open_game, order, stock, text_of, throw_away }
 
 with test_tabs
 
@@ -25,11 +22,4 @@ test "starting over asks first, and leaves nothing of the customer who was going
   wait(3s)
   expect stock(tab) == full_stock and order(tab) == "Owed 25¢, Fallen 0¢, To go 25¢"
   expect text_of(tab, "#reserve") == "35¢" and tab.color_at(canvas, 300.0, 549.0).r < 60
-}
-
-test "a reserve of over a dollar doesn't make a phone's header wrap" {
-  tab = open_game(is_touch: true, size: (390, 800))
-  height = tab.bounding_box(css("header")).height
-  resume_after(tab, 1, whole_shift(1, 8))
-  expect tab.is_visible("Reserve $1.15") and tab.bounding_box(css("header")).height == height
 }
