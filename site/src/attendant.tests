@@ -1,7 +1,7 @@
 import test_tabs { BrowserTab, becomes_true, css, wait }
 import ./helpers {
   audit, canvas, drop_at, full_stock, open_game, order, par_line, resume_after, save_of, serve,
-  stock, text_of, throw_away,
+  stock, text_of,
 }
 
 with test_tabs
@@ -107,16 +107,6 @@ test "a customer stays helped after a second chance, and leaving partway counts 
   expect text_of(tab, ".counter hgroup p").starts_with("3 of 8")
   expect order(tab) == "Owed 60¢, Fallen 0¢, To go 60¢" and text_of(tab, "#reserve") == "35¢"
   expect coins_left(tab) == 21
-}
-
-test "starting over sends the attendant away" {
-  tab = open_game()
-  tab.click("Show me")
-  throw_away(tab)
-  wait(3s)
-  expect stock(tab) == full_stock
-  drop_at(tab, :nickel, 40)
-  expect text_of(tab, "#speech") == "Exact change in par! You get a 5¢ tip and a 5¢ bonus."
 }
 
 test "an excess is charged as usual for a customer who has been shown" {

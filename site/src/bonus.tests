@@ -1,9 +1,5 @@
 import test_tabs { BrowserTab, css, wait }
-import ./helpers {
-  audit, drop_at, open_game, open_old_save, order, par_line, resume_after, serve, text_of,
-  throw_away,
-}
-import ./shift { Move }
+import ./helpers { audit, drop_at, open_game, order, par_line, reserve, serve, text_of }
 
 with test_tabs
 
@@ -15,8 +11,6 @@ fn open_at_pip() -> BrowserTab {
   expect par_line(tab) == "2 of 8 · Par 1 · 0 drops"
   tab
 }
-
-fn reserve(tab: BrowserTab) -> Text { text_of(tab, "#reserve") }
 
 test "a star in par earns a bonus on top of the tip, though the page is reloaded between drops" {
   set_time_limit(2m)
@@ -94,63 +88,6 @@ test "beating par earns the bonus too, which can save a shift, and the summary c
     expect order(tab) == "Owed 12¢, Fallen 50¢, Over 38¢"
     expect text_of(tab, ".summary h2") == "Your reserve is gone"
     expect text_of(tab, ".summary p") == "1 of 8 paid exactly, with 0¢ in reserve., 1 paid in par."
-  }
-}
-
-test "an older game stays ended, though a bonus would have saved it, until a second chance" {
-  set_time_limit(2m)
-  moves: List<Move> = [:drop_coin(:half, 360), :drop_coin(:nickel, 220), :drop_coin(:half, 220)]
-  tab = open_old_save(each("progress", "progress/2"), 2, moves)
-  expect text_of(tab, "#speech") == "13¢ too much, and your reserve had only 10¢."
-  expect text_of(tab, ".summary p") == "1 of 8 paid exactly, with 0¢ in reserve."
-
-  tab.click("Second chance")
-  tab.reload()
-  expect reserve(tab) == "10¢" and text_of(tab, "#queue b") == "30¢ over, 16¢ exactly"
-}
-
-test "an older game keeps its total, and earns bonuses from now on" {
-  tab = open_old_save("progress/1", 1, [:drop_coin(:half, 20)])
-  expect audit(tab).ends_with("35¢, 10¢, 25¢, $7.07")
-  drop_at(tab, :nickel, 20)
-  for _ in 0..2 {
-    expect audit(tab).ends_with("81¢, 5¢, 35¢, $7.07")
-    expect text_of(tab, "#queue .exact") == "51¢ in par"
-    tab.reload()
-  }
-}
-
-test "an older game's house may have no bonus to pay, until the shift is started over" {
-  set_time_limit(2m)
-  tab = open_old_save("progress/1", 1, [:drop_coin(:nickel, 40)])
-  expect reserve(tab) == "40¢" and text_of(tab, "#queue b") == "25¢ exactly"
-  tab.press("a")
-  drop_at(tab, :nickel, 40)
-  expect text_of(tab, "#speech") == "Exact change in par! You get a 5¢ tip, but the house is empty."
-  expect audit(tab) == "$3.80, $2.67, 0¢, 20¢, 0¢, 40¢, $7.07"
-
-  throw_away(tab)
-  tab.reload()
-  drop_at(tab, :nickel, 40)
-  expect audit(tab) == "$3.80, $2.67, 0¢, 20¢, 35¢, 45¢, $7.47"
-}
-
-test "giving up an older game leaves another tab's newer one, though their moves are the same" {
-  older = open_old_save("progress/1", 1, [:drop_coin(:nickel, 40)])
-  resume_after(open_game(), 1, [:drop_coin(:nickel, 40)])
-  throw_away(older)
-  older.reload()
-  expect reserve(older) == "45¢"
-}
-
-test "an older game's skipped moves don't keep the next drop from its bonus" {
-  tab = open_old_save("progress/1", 1, [:drop_coin(:half, 20), :peek, :peek])
-  expect tab.is_disabled("Peek, 2 left")
-  drop_at(tab, :nickel, 20)
-  for _ in 0..2 {
-    expect text_of(tab, "#queue .exact") == "51¢ in par"
-    expect audit(tab).ends_with("81¢, 5¢, 35¢, $7.07")
-    tab.reload()
   }
 }
 

@@ -5,6 +5,7 @@ import ./coins { Coin }
 import ./shift { Move }
 
 pub const canvas = css("canvas")
+pub const question = css("dialog[open]")
 
 // In a test's usual window the canvas is 600 pixels wide, so a pixel is one unit of the picture.
 pub fn open_game(
@@ -71,6 +72,8 @@ pub fn drop_at(tab: BrowserTab, coin: Coin, at: Int) {
 
 pub fn order(tab: BrowserTab) -> Text { tab.texts(css("#order div")).join(", ") }
 
+pub fn reserve(tab: BrowserTab) -> Text { text_of(tab, "#reserve") }
+
 pub fn par_line(tab: BrowserTab) -> Text { text_of(tab, ".counter hgroup p") }
 
 pub fn text_of(tab: BrowserTab, selector: Str) -> Text { tab.texts(css(selector)).join(", ") }
@@ -95,3 +98,36 @@ pub fn throw_away(tab: BrowserTab, button: Str = "Start over") {
 
 // The shelf, the coins to drop, the change, the customers', the house's, the reserve and the total.
 pub fn audit(tab: BrowserTab) -> Text { text_of(tab, "#audit dd") }
+
+// No move has been made, and nothing covers the machine.
+pub fn expect_fresh(tab: BrowserTab, total: Str) {
+  expect tab.count(question) == 0 and tab.count(css(".summary")) == 0
+  expect stock(tab) == full_stock and text_of(tab, ".again") == "Again ×3"
+  expect text_of(tab, ".total dd") == total
+}
+
+// Plays a little of shift 1, and then of a friend's shift 2.
+pub fn play_two_shifts(tab: BrowserTab) {
+  drop_at(tab, :nickel, 220)
+  tab.visit("/?shift=2")
+  drop_at(tab, :half, 360)
+}
+
+// These two find each shift as `play_two_shifts` leaves it.
+pub fn expect_first_shift(tab: BrowserTab) {
+  expect text_of(tab, "#shift") == "Shift 1" and stock(tab) == "×7 ×5 ×6 ×3 ×2"
+  expect order(tab) == "Owed 25¢, Fallen 1¢, To go 24¢"
+}
+
+pub fn expect_second_shift(tab: BrowserTab) {
+  expect text_of(tab, "#shift") == "Shift 2" and stock(tab) == "×7 ×6 ×6 ×3 ×1"
+  expect order(tab) == "Owed 16¢, Fallen 0¢, To go 16¢" and text_of(tab, "#reserve") == "5¢"
+  expect text_of(tab, ".counter hgroup p").starts_with("2 of 8")
+}
+
+// Shift 1 is as it was when its first customer stepped up.
+pub fn expect_opening(tab: BrowserTab, accounts: Str = "$4.00, $2.72, 0¢, 0¢, 40¢, 35¢, $7.47") {
+  expect text_of(tab, ".counter hgroup") == "Mrs. Abara 1 of 8 · Par 1 · 0 drops"
+  expect order(tab) == "Owed 25¢, Fallen 0¢, To go 25¢" and stock(tab) == full_stock
+  expect audit(tab) == accounts and text_of(tab, "#queue b") == ""
+}

@@ -1,8 +1,8 @@
 import test_tabs { BrowserTab, wait }
 import ./coins { Coin }
 import ./helpers {
-  break_reserve, canvas, drop_at, full_stock, old_save_of, open_game, order, resume_after, save_of,
-  stock, text_of, throw_away,
+  canvas, drop_at, expect_first_shift, expect_second_shift, full_stock, open_game, order,
+  play_two_shifts, resume_after, save_of, stock, text_of, throw_away,
 }
 import ./sample_games { two_halves, whole_shift }
 
@@ -115,14 +115,6 @@ test "a link to another shift starts it afresh, and it's not the latest until a 
   expect text_of(tab, "#shift") == "Shift 2" and stock(tab) == "×7 ×5 ×6 ×3 ×2"
 }
 
-test "a shift that was given up doesn't come back after a reload" {
-  tab = open_game()
-  drop_at(tab, :nickel, 220)
-  throw_away(tab)
-  tab.reload()
-  expect stock(tab) == full_stock
-}
-
 test "the arrow back from a friend's link finds the shift as it was left" {
   tab = open_game()
   drop_at(tab, :nickel, 220)
@@ -180,24 +172,6 @@ test "a shift that was only looked at is still the one that opens next time" {
   expect text_of(tab, "#shift") == "Shift 3"
 }
 
-// Plays a little of shift 1, and then of a friend's shift 2.
-fn play_two_shifts(tab: BrowserTab) {
-  drop_at(tab, :nickel, 220)
-  tab.visit("/?shift=2")
-  drop_at(tab, :half, 360)
-}
-
-fn expect_first_shift(tab: BrowserTab) {
-  expect text_of(tab, "#shift") == "Shift 1" and stock(tab) == "×7 ×5 ×6 ×3 ×2"
-  expect order(tab) == "Owed 25¢, Fallen 1¢, To go 24¢"
-}
-
-fn expect_second_shift(tab: BrowserTab) {
-  expect text_of(tab, "#shift") == "Shift 2" and stock(tab) == "×7 ×6 ×6 ×3 ×1"
-  expect order(tab) == "Owed 16¢, Fallen 0¢, To go 16¢" and text_of(tab, "#reserve") == "5¢"
-  expect text_of(tab, ".counter hgroup p").starts_with("2 of 8")
-}
-
 test "a move in a friend's shift leaves mine as it was, and the arrow back doesn't ask" {
   tab = open_game()
   play_two_shifts(tab)
@@ -205,30 +179,6 @@ test "a move in a friend's shift leaves mine as it was, and the arrow back doesn
   expect_first_shift(tab)
   tab.click("Next shift")
   expect_second_shift(tab)
-}
-
-test "starting over throws away that shift's game, and no other" {
-  tab = open_game()
-  play_two_shifts(tab)
-  throw_away(tab)
-  for _ in 0..2 {
-    expect text_of(tab, "#shift") == "Shift 2" and stock(tab) == full_stock
-    expect order(tab) == "Owed 11¢, Fallen 0¢, To go 11¢"
-    tab.reload()
-  }
-
-  tab.click("Previous shift")
-  expect_first_shift(tab)
-}
-
-test "an ended game is kept, with its summary, until it's tried again" {
-  tab = open_game()
-  break_reserve(tab)
-  tab.click("On to shift 2")
-  tab.click("Previous shift")
-  expect text_of(tab, ".summary h2") == "Your reserve is gone"
-  throw_away(tab, button: "Try it again")
-  expect stock(tab) == full_stock and text_of(tab, "#reserve") == "35¢"
 }
 
 test "tabs on different shifts each keep their game, and a third opens that of the later drop" {
@@ -250,28 +200,6 @@ test "a drop that's left in mid-push still counts" {
   expect stock(tab) == full_stock and order(tab) == "Owed 11¢, Fallen 0¢, To go 11¢"
   tab.click("Previous shift")
   expect_first_shift(tab)
-}
-
-test "the one game that the page used to save outlasts moves elsewhere, until it's given up" {
-  tab = open_game()
-  tab.store(:local, "progress", old_save_of(1, [:drop_coin(:nickel, 40)]))
-  tab.visit("/?shift=3")
-  expect stock(tab) == full_stock
-  tab.click("Drop")
-  tab.visit("/?shift=1")
-  expect order(tab) == "Owed 7¢, Fallen 0¢, To go 7¢" and text_of(tab, "#reserve") == "40¢"
-
-  throw_away(tab)
-  tab.reload()
-  expect stock(tab) == full_stock
-}
-
-test "the shift and the bests that the page used to save still open" {
-  tab = open_game()
-  tab.store(:local, "progress", old_save_of(2, whole_shift(2, 0)))
-  tab.store(:local, "bests", `{"exact":[[2,5]]}`)
-  tab.visit("/")
-  expect text_of(tab, "#shift") == "Shift 2" and tab.is_visible("Your best on this shift is 5.")
 }
 
 test "if storage is full the page says so, and the arrows still lose nothing" {

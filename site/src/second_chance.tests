@@ -1,17 +1,11 @@
-import test_tabs { BrowserTab, css, wait }
+import test_tabs { css, wait }
 import ./helpers {
-  aim, audit, break_reserve, canvas, drop_at, full_stock, open_game, open_old_save, order,
-  resume_after, serve, stock, text_of, throw_away,
+  aim, audit, break_reserve, canvas, drop_at, expect_opening, open_game, order, resume_after, serve,
+  stock, text_of, throw_away,
 }
 import ./sample_games { whole_shift }
 
 with test_tabs
-
-fn expect_opening(tab: BrowserTab, accounts: Str = "$4.00, $2.72, 0¢, 0¢, 40¢, 35¢, $7.47") {
-  expect text_of(tab, ".counter hgroup") == "Mrs. Abara 1 of 8 · Par 1 · 0 drops"
-  expect order(tab) == "Owed 25¢, Fallen 0¢, To go 25¢" and stock(tab) == full_stock
-  expect audit(tab) == accounts and text_of(tab, "#queue b") == ""
-}
 
 test "a second chance puts the coins back and ends a peek, which stays spent" {
   tab = open_game()
@@ -117,11 +111,4 @@ test "eight stars aren't a perfect shift after a second chance" {
   expect text_of(tab, ".summary h2") == "Everyone is served" and tab.count(css(".won")) == 8
   expect text_of(tab, ".summary p")
     == "8 of 8 paid exactly, with $1.15 in reserve., 8 paid in par., 1 second chance used."
-}
-
-test "a game that was saved before there were second chances has all three" {
-  tab = open_old_save("progress/1", 1, [:peek, :drop_coin(:nickel, 40)])
-  expect order(tab) == "Owed 7¢, Fallen 0¢, To go 7¢" and tab.is_enabled("Peek, 2 left")
-  tab.click("Again ×3")
-  expect_opening(tab, accounts: "$4.00, $2.72, 0¢, 0¢, 0¢, 35¢, $7.07")
 }

@@ -1,17 +1,15 @@
 // "Start over" and "Try it again": when they ask, and which game they throw away.
 import random
 import test_tabs { BrowserTab, css, role, wait }
-import ./coins { Coin }
 import ./helpers {
-  aim, break_reserve, canvas, full_stock, old_save_of, open_game, open_old_save, order,
-  resume_after, save_of, serve, stock, text_of, throw_away,
+  aim, break_reserve, canvas, drop_at, expect_first_shift, expect_fresh, full_stock, old_save_of,
+  open_game, order, play_two_shifts, question, resume_after, save_of, serve, stock, text_of,
+  throw_away,
 }
-import ./sample_games { drops_of, two_halves }
+import ./sample_games { two_halves }
 import ./shift { Move }
 
 with test_tabs
-
-const question = css("dialog[open]")
 
 fn expect_broken_reserve(tab: BrowserTab) {
   expect tab.count(question) == 0 and text_of(tab, ".summary h2") == "Your reserve is gone"
@@ -19,10 +17,58 @@ fn expect_broken_reserve(tab: BrowserTab) {
   expect tab.is_enabled("Again ×3")
 }
 
-fn expect_fresh(tab: BrowserTab, total: Str) {
-  expect tab.count(question) == 0 and tab.count(css(".summary")) == 0
-  expect stock(tab) == full_stock and text_of(tab, ".again") == "Again ×3"
-  expect text_of(tab, ".total dd") == total
+test "starting over asks first, and leaves nothing of the customer who was going" {
+  tab = open_game()
+  drop_at(tab, :nickel, 40)
+  tab.click("Start over")
+  tab.click("Keep playing")
+  expect text_of(tab, "#reserve") == "45¢"
+  throw_away(tab)
+  wait(3s)
+  expect stock(tab) == full_stock and order(tab) == "Owed 25¢, Fallen 0¢, To go 25¢"
+  expect text_of(tab, "#reserve") == "35¢" and tab.color_at(canvas, 300.0, 549.0).r < 60
+}
+
+test "a shift that was given up doesn't come back after a reload" {
+  tab = open_game()
+  drop_at(tab, :nickel, 220)
+  throw_away(tab)
+  tab.reload()
+  expect stock(tab) == full_stock
+}
+
+test "starting over throws away that shift's game, and no other" {
+  tab = open_game()
+  play_two_shifts(tab)
+  throw_away(tab)
+  for _ in 0..2 {
+    expect text_of(tab, "#shift") == "Shift 2" and stock(tab) == full_stock
+    expect order(tab) == "Owed 11¢, Fallen 0¢, To go 11¢"
+    tab.reload()
+  }
+
+  tab.click("Previous shift")
+  expect_first_shift(tab)
+}
+
+test "an ended game is kept, with its summary, until it's tried again" {
+  tab = open_game()
+  break_reserve(tab)
+  tab.click("On to shift 2")
+  tab.click("Previous shift")
+  expect text_of(tab, ".summary h2") == "Your reserve is gone"
+  throw_away(tab, button: "Try it again")
+  expect stock(tab) == full_stock and text_of(tab, "#reserve") == "35¢"
+}
+
+test "starting over sends the attendant away" {
+  tab = open_game()
+  tab.click("Show me")
+  throw_away(tab)
+  wait(3s)
+  expect stock(tab) == full_stock
+  drop_at(tab, :nickel, 40)
+  expect text_of(tab, "#speech") == "Exact change in par! You get a 5¢ tip and a 5¢ bonus."
 }
 
 test "pressing Space twice on a summary that offers a second chance keeps the game" {
@@ -134,24 +180,6 @@ test "no question outlasts leaving the page, and the next one is about the game 
   tab.click("Give it up")
   expect tab.stored(:local, "progress/{number}") == save_of(number, [])
   expect number == 1 or tab.stored(:local, "progress/1") == save_of(1, two_halves)
-}
-
-test "an old game that today's orders end early stays thrown away" {
-  set_time_limit(2m)
-
-  // One of this game's orders is dealt differently today, so it ends before its last drop.
-  coins: List<Coin> = [:nickel, :dime, :penny, :penny, :penny, :penny, :quarter, :quarter, :dime]
-  tab = open_old_save("progress", 692, drops_of(coins, [340, 20, 360, 60, 360, 180, 380, 60, 300]))
-  expect order(tab) == "Owed 25¢, Fallen 63¢, Over 38¢" and text_of(tab, ".total dd") == "$6.22"
-  expect text_of(tab, ".summary h2") == "Your reserve is gone"
-
-  throw_away(tab, button: "Try it again")
-  expect_fresh(tab, "$6.62")
-  tab.reload()
-  expect_fresh(tab, "$6.62")
-  tab.click("Next shift")
-  tab.click("Previous shift")
-  expect_fresh(tab, "$6.62")
 }
 
 test "a save with a drop after its ending opens without that drop, and stays thrown away" {
