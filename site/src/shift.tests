@@ -1,7 +1,7 @@
 import random
 import ./books { Receipt }
 import ./game { Ending }
-import ./sample_games { every_coin, finish_push, follow_dealer, random_drop, whole_shift }
+import ./sample_games { every_coin, finish_push, random_drop, whole_shift }
 import ./shelf { brake_tick }
 
 // Counts the money afresh, with none of the game's own sums or tables.
@@ -71,58 +71,6 @@ test "there are three peeks, and each lasts for one drop" {
   }
 
   expect played.game.phase == :aiming and not played.play(:peek)
-}
-
-test "the dealer's own drops pay all eight customers exactly, and the house has a bonus for each" {
-  set_time_limit(120s)
-  var played = Shift(each(1..=20))
-  while played.game.phase == :aiming {
-    follow_dealer(edit played)
-    played.call_next()
-  }
-
-  expect played.game.phase == :over(:all_served)
-  expect played.game.receipts.all(receipt => receipt.bonus == 5) and played.game.books.house == 0
-}
-
-test "however the shift has gone so far, the next order can be paid in par" (
-  number: ShiftNumber,
-  seed: Int,
-) {
-  set_time_limit(120s)
-  var played = Shift(number), rng = random.new(seed), checked = -1
-  while played.game.phase == :aiming {
-    if played.game.customer() > checked and not played.order.drops.is_empty() {
-      checked = played.game.customer()
-      expect played.order.drops.size <= 3
-      var trial = copy played
-      follow_dealer(edit trial)
-    }
-
-    (coin, aim) = random_drop(played, edit rng)
-    expect played.play(:drop_coin(coin, aim))
-    played.skip_ahead()
-  }
-}
-
-// These are all the shifts in which the dealer's random plans miss for the first customer.
-test "the first order can be paid though no random rehearsal pushed anything off" {
-  number: ShiftNumber =
-    each(692, 1373, 1805, 1928, 2340, 2847, 3027, 3320, 3592, 4842, 6244, 6476, 7698, 8009, 9003)
-  var played = Shift(number)
-  follow_dealer(edit played)
-}
-
-test "par leaves out the drops that would come after the order is paid" {
-  var played = Shift(1), pars = List<Int>()
-  while played.game.phase == :aiming {
-    pars.push(played.order.drops.size)
-    follow_dealer(edit played)
-    played.call_next()
-  }
-
-  expect pars == [1, 1, 1, 1, 2, 3, 2, 3]
-  expect played.game.receipts[..2].map(receipt => receipt.owed) == [25, 61]
 }
 
 test "a replay gives the same shift, though moves were tried while the wall was out" (

@@ -1,4 +1,4 @@
-// A shift is compared with a model of the ticket's words. The model shares the physics and the
+// A shift is compared with a model of the rules in README.md. The model shares the physics and the
 // dealer, but keeps its own books, and goes back by undoing one drop at a time.
 import random
 import ./coins { Coin, worth }

@@ -1,9 +1,10 @@
-// The page is compared with a model of the ticket's words, in which nothing is saved or replayed:
-// each shift just has a game, which stays as it is until the player does something in it.
+// The page is compared with a model of "What the browser keeps" in README.md, in which nothing is
+// saved or replayed: each shift has a game, which stays as it is until the player does something.
 import random
 import test_tabs { BrowserTab, css, role, wait }
-import ./coins { money }
+import ./coins { Coin, money, worth }
 import ./helpers { open_game, stock, text_of, throw_away }
+import ./shift { Move, Shift, ShiftNumber }
 
 with test_tabs
 
