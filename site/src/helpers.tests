@@ -22,8 +22,8 @@ pub fn open_game(
 }
 
 // A game as the page saves it today.
-pub fn save_of(number: Int, moves: List<Move>, older_moves: Int = 0) -> Text {
-  json.fill(`{"number":?,"moves":?,"older_moves":?}`, number, moves, older_moves)
+pub fn save_of(number: Int, moves: List<Move>, pre_bonus_moves: Int = 0) -> Text {
+  json.fill(`{"number":?,"moves":?,"older_moves":?}`, number, moves, pre_bonus_moves)
 }
 
 // A game as the page saved it before there were bonuses.

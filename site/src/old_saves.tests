@@ -39,7 +39,7 @@ test "a game that was saved before there were second chances has all three" {
   expect_opening(tab, accounts: "$4.00, $2.72, 0¢, 0¢, 0¢, 35¢, $7.07")
 }
 
-test "an older game stays ended, though a bonus would have saved it, until a second chance" {
+test "a game from before bonuses stays ended, though one would have saved it, until a second chance" {
   set_time_limit(2m)
   moves: List<Move> = [:drop_coin(:half, 360), :drop_coin(:nickel, 220), :drop_coin(:half, 220)]
   tab = open_old_save(each("progress", "progress/2"), 2, moves)
@@ -51,7 +51,7 @@ test "an older game stays ended, though a bonus would have saved it, until a sec
   expect reserve(tab) == "10¢" and text_of(tab, "#queue b") == "30¢ over, 16¢ exactly"
 }
 
-test "an older game keeps its total, and earns bonuses from now on" {
+test "a game from before bonuses keeps its total, and earns them from now on" {
   tab = open_old_save("progress/1", 1, [:drop_coin(:half, 20)])
   expect audit(tab).ends_with("35¢, 10¢, 25¢, $7.07")
   drop_at(tab, :nickel, 20)
@@ -81,7 +81,7 @@ test "a game from before bonuses gets what little its house has, and is stored w
       + `{"drop_coin":["nickel",405]}],"older_moves":1}`
 }
 
-test "an older game's house may have no bonus to pay, until the shift is started over" {
+test "a game from before bonuses may have none in its house to pay, until it's started over" {
   set_time_limit(2m)
   tab = open_old_save("progress/1", 1, [:drop_coin(:nickel, 40)])
   expect reserve(tab) == "40¢" and text_of(tab, "#queue b") == "25¢ exactly"
@@ -96,7 +96,7 @@ test "an older game's house may have no bonus to pay, until the shift is started
   expect audit(tab) == "$3.80, $2.67, 0¢, 20¢, 35¢, 45¢, $7.47"
 }
 
-test "an older game's skipped moves don't keep the next drop from its bonus" {
+test "the skipped moves of a game from before bonuses don't keep the next drop from its bonus" {
   tab = open_old_save("progress/1", 1, [:drop_coin(:half, 20), :peek, :peek])
   expect tab.is_disabled("Peek, 2 left")
   drop_at(tab, :nickel, 20)
@@ -112,15 +112,16 @@ test "a game from before bonuses with no accepted move keeps its empty house and
   tab = open_old_save("progress/1", 1, [:second_chance])
   drop_at(tab, :nickel, 40)
   expect text_of(tab, "#queue b") == "25¢ exactly" and audit(tab).ends_with(", 0¢, 40¢, $7.07")
-  expect tab.stored(:local, "progress/1") == save_of(1, [:drop_coin(:nickel, 40)], older_moves: 1)
+  expect tab.stored(:local, "progress/1")
+    == save_of(1, [:drop_coin(:nickel, 40)], pre_bonus_moves: 1)
 }
 
-test "giving up an older game leaves another tab's newer one, though their moves are the same" {
-  older = open_old_save("progress/1", 1, [:drop_coin(:nickel, 40)])
+test "giving up a game from before bonuses leaves another tab's new one that has the same moves" {
+  tab = open_old_save("progress/1", 1, [:drop_coin(:nickel, 40)])
   resume_after(open_game(), 1, [:drop_coin(:nickel, 40)])
-  throw_away(older)
-  older.reload()
-  expect reserve(older) == "45¢"
+  throw_away(tab)
+  tab.reload()
+  expect reserve(tab) == "45¢"
 }
 
 test "an old game that today's orders end early stays thrown away" {

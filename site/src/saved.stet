@@ -6,27 +6,31 @@ import storage
 import widgets/toasts
 import ./shift { Move, Shift, ShiftNumber }
 
-data Progress { number: ShiftNumber = 1, moves: List<Move> = [], older_moves: Size? = none }
-Progress is Json { is_saved = true }
+data Progress { number: ShiftNumber = 1, moves: List<Move> = [], pre_bonus_moves: Size? = none }
 
-// A save from before there were bonuses has no count of its older moves, since they all are.
-fn Progress.older_count(self) -> Size { @older_moves else @moves.size }
+Progress is Json {
+  is_saved = true
+  pre_bonus_moves as "older_moves"
+}
+
+// A save from before there were bonuses has no such count, since all of its moves are from then.
+fn Progress.pre_bonus_count(self) -> Size { @pre_bonus_moves else @moves.size }
 
 fn Progress.reopen(self, number: ShiftNumber) -> Shift {
-  shift.reopen(number, @moves, @older_count())
+  shift.reopen(number, @moves, @pre_bonus_count())
 }
 
 // A replay skips any move that the rules refuse, so a save may list more moves than its game has.
 fn Progress.holds(self, played: Shift) -> Bool {
-  spec reopened = shift.reopen(played.number, @moves, @older_moves else @moves.size)
+  spec reopened = shift.reopen(played.number, @moves, @pre_bonus_moves else @moves.size)
   claim result
-    == ((@moves == played.moves and (@older_moves else @moves.size) == played.older_moves)
-      or (reopened.moves == played.moves and reopened.older_moves == played.older_moves))
+    == ((@moves == played.moves and (@pre_bonus_moves else @moves.size) == played.pre_bonus_moves)
+      or (reopened.moves == played.moves and reopened.pre_bonus_moves == played.pre_bonus_moves))
 
   // A replay can take most of a second, and a save that this tab wrote needs none.
-  if @moves == played.moves and @older_count() == played.older_moves { return true }
+  if @moves == played.moves and @pre_bonus_count() == played.pre_bonus_moves { return true }
   opened = @reopen(played.number)
-  opened.moves == played.moves and opened.older_moves == played.older_moves
+  opened.moves == played.moves and opened.pre_bonus_moves == played.pre_bonus_moves
 }
 
 // For each shift, the most customers that have been paid exactly.
@@ -46,8 +50,9 @@ fn Bests.record(edit self, number: Int, exact: Size) {
 live bests = storage.slot("bests", Bests {})
 live latest = storage.slot<ShiftNumber?>("latest", none, shows_notice: false)
 
-// The page used to keep just one game, here. It stands in until that shift is saved again.
-live older_save = storage.slot("progress", Progress {})
+// The page once kept a single game, under this key. It stands in until that shift is saved again.
+const single_key = "progress"
+live single_save = storage.slot(single_key, Progress {})
 
 // A game that the browser has refused to store, and the save that it should have replaced.
 data Unsaved { progress: Progress, outdated: Progress }
@@ -67,17 +72,17 @@ fn read(number: ShiftNumber) -> Progress {
     return json.try_decode<Progress>(text) else Progress { number }
   }
 
-  if @older_save.value.number == number { @older_save.value } else { Progress { number } }
+  if @single_save.value.number == number { @single_save.value } else { Progress { number } }
 }
 
 fn store(progress: Progress) -> Bool {
   Storage.set(:local, key_of(progress.number), json.encode(progress))
 }
 
-fn write(number: ShiftNumber, moves: List<Move>, older_moves: Size) {
+fn write(number: ShiftNumber, moves: List<Move>, pre_bonus_moves: Size) {
   claim before Storage.set(_, key, _) { key == key_of(number) }
 
-  progress = Progress { number, moves, older_moves }
+  progress = Progress { number, moves, pre_bonus_moves }
   if store(progress) {
     _ = @unsaved.swap_remove(number)
     return
@@ -93,25 +98,27 @@ fn write(number: ShiftNumber, moves: List<Move>, older_moves: Size) {
 // Removing a save takes no room, so it works when the browser won't store a fresh game over it.
 fn erase(number: ShiftNumber) {
   claim before Storage.set(_, key, _) {
-    key == key_of(number) or (key == "progress" and @older_save.value.number == number)
+    key == key_of(number) or (key == "progress" and @single_save.value.number == number)
   }
 
-  claim before store(fresh) { fresh.moves.is_empty() and fresh.older_count() == 0 }
+  claim before store(fresh) { fresh.moves.is_empty() and fresh.pre_bonus_count() == 0 }
 
-  if store(Progress { number, older_moves: 0 }) { return }
+  if store(Progress { number, pre_bonus_moves: 0 }) { return }
   _ = Storage.set(:local, key_of(number), none)
-  if @older_save.value.number == number { _ = Storage.set(:local, "progress", none) }
+
+  // A slot can only write a value, so the single save is removed by its key. The slot hears of it.
+  if @single_save.value.number == number { _ = Storage.set(:local, single_key, none) }
 }
 
 // The shift that the address names, or else the one that was last moved in or reached by a button.
 pub fn resume() -> Shift {
-  open(number_in_address() else @latest.value else @older_save.value.number)
+  open(number_in_address() else @latest.value else @single_save.value.number)
 }
 
 // That shift as it was left, or from its start if it has never been played.
 pub fn open(number: ShiftNumber) -> Shift {
-  // No move that's made from now on counts as older than bonuses.
-  claim result.older_moves <= result.moves.size or result.moves.is_empty()
+  // No move that's made from now on counts as one from before bonuses.
+  claim result.pre_bonus_moves <= result.moves.size or result.moves.is_empty()
 
   (@unsaved.get(number)?.progress else read(number)).reopen(number)
 }
@@ -125,13 +132,13 @@ pub fn make_latest(number: ShiftNumber) {
 }
 
 pub fn keep(played: Shift) {
-  claim before write(number, moves, older_moves) {
-    number == played.number and moves == played.moves and older_moves == played.older_moves
+  claim before write(number, moves, pre_bonus_moves) {
+    number == played.number and moves == played.moves and pre_bonus_moves == played.pre_bonus_moves
   }
 
   claim write called
 
-  write(played.number, played.moves, played.older_moves)
+  write(played.number, played.moves, played.pre_bonus_moves)
 }
 
 // Another tab may have saved a different game of this shift, and that one is left alone.
@@ -148,7 +155,9 @@ pub fn discard(played: Shift) {
   // No save is left that would open as this game again.
   claim after read(_) returned found {
     reopened = found.reopen(played.number)
-    reopened.moves != played.moves or reopened.older_moves != played.older_moves or erase called
+    reopened.moves != played.moves
+      or reopened.pre_bonus_moves != played.pre_bonus_moves
+      or erase called
   }
 
   outdated = @unsaved.swap_remove(played.number)?.outdated

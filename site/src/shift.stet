@@ -56,7 +56,7 @@ pub type Shift {
   pub readonly order: dealer.Order,
   pub readonly moves: List<Move> = [],
   // How many of the first moves were made before there were bonuses, and so earn none.
-  pub readonly older_moves: Size,
+  pub readonly pre_bonus_moves: Size,
   // This is for the customer of the latest drop. A second chance uses it up.
   checkpoint: Checkpoint? = none,
 }
@@ -64,7 +64,7 @@ pub type Shift {
   claim @game.owed == @order.owed
   // The reserve starts at 35¢, and nothing but tips, bonuses and charges changes it.
   claim @game.books.reserve == earned_reserve(@game)
-  claim @game.opening_house == if @older_moves == 0 { 40 } else { 0 }
+  claim @game.opening_house == if @pre_bonus_moves == 0 { 40 } else { 0 }
   // Every coin that has left the stock is in the list of moves, which is what gets saved. With
   // help, the stock changes only by a move, or by the attendant whom the latest move called.
   claim if @moves.all(move => move is :drop_coin(_, _) | :peek) {
@@ -87,7 +87,7 @@ pub type Shift {
   claim if @game.is_helped and @game.drops_made == 0 and @checkpoint is not none { @is_attended() }
   claim every method {
     @number == old @number
-      and @older_moves == old @older_moves
+      and @pre_bonus_moves == old @pre_bonus_moves
       and @game.total() == old @game.total()
   }
   // Going back never makes a customer who was shown count as one who wasn't.
@@ -103,8 +103,10 @@ table opening_count(coin: Coin) -> Size {
   :half    => 2
 }
 
-pub fn Shift.new(number: ShiftNumber, older_moves: Size = 0) -> Shift {
-  claim result.number == number and result.moves.is_empty() and result.older_moves == older_moves
+pub fn Shift.new(number: ShiftNumber, pre_bonus_moves: Size = 0) -> Shift {
+  claim result.number == number
+    and result.moves.is_empty()
+    and result.pre_bonus_moves == pre_bonus_moves
   claim result.game.phase == :aiming and result.game.receipts.is_empty()
 
   dealt = dealer.crowded_shelf(number)
@@ -112,8 +114,13 @@ pub fn Shift.new(number: ShiftNumber, older_moves: Size = 0) -> Shift {
   order = dealer.order(dealt, stock, number, 0)
 
   // A game from before there were bonuses has to keep the total that it began with.
-  house: Size = if older_moves == 0 { opening_house } else { 0 }
-  Shift { number, game: Game(dealt, stock, opening_reserve, house, order.owed), order, older_moves }
+  house: Size = if pre_bonus_moves == 0 { opening_house } else { 0 }
+  Shift {
+    number,
+    game: Game(dealt, stock, opening_reserve, house, order.owed),
+    order,
+    pre_bonus_moves,
+  }
 }
 
 // Returns false, and changes nothing, if the move isn't allowed now.
@@ -251,17 +258,17 @@ pub fn Shift.tick(edit self) -> List<Piece> {
   claim identical((@game, result), (old @game).after_tick(old @par_for_bonus()))
   claim identical(self, Shift { ..old self, game: @game })
 
-  // A star in par or fewer drops earns the bonus, and nothing else does. Only in an older game can
-  // the house be short of it.
+  // A star in par or fewer drops earns the bonus, and nothing else does. Only in a game from before
+  // there were bonuses can the house be short of it.
   claim if @game.receipts.size > old @game.receipts.size {
     @game.receipts.last() is some(receipt)
       and receipt.is_in_par
         == (receipt.paid == @order.owed
           and not @game.is_helped
           and 1 <= @game.drops_made <= @order.drops.size
-          and @moves.size > @older_moves)
+          and @moves.size > @pre_bonus_moves)
       and receipt.bonus == (if receipt.is_in_par { min(5, old @game.books.house) } else { 0 })
-      and if @older_moves == 0 { old @game.books.house >= 5 and @moves.size > 0 }
+      and if @pre_bonus_moves == 0 { old @game.books.house >= 5 and @moves.size > 0 }
   }
 
   // The attendant stops only by paying exactly, in par, for no star and no change in the reserve.
@@ -280,7 +287,7 @@ pub fn Shift.tick(edit self) -> List<Piece> {
 }
 
 fn Shift.par_for_bonus(self) -> Int {
-  if @moves.size > @older_moves { @order.drops.size } else { 0 }
+  if @moves.size > @pre_bonus_moves { @order.drops.size } else { 0 }
 }
 
 pub fn Shift.call_next(edit self) {
@@ -313,11 +320,11 @@ pub fn Shift.skip_ahead(edit self) {
   @call_next()
 }
 
-pub fn replay(number: ShiftNumber, moves: [Move], older_moves: Size = 0) -> Shift {
-  claim result.older_moves == older_moves
+pub fn replay(number: ShiftNumber, moves: [Move], pre_bonus_moves: Size = 0) -> Shift {
+  claim result.pre_bonus_moves == pre_bonus_moves
   claim result.number == number and result.game.phase is :aiming | :over(_)
 
-  var replayed = Shift(number, older_moves: older_moves)
+  var replayed = Shift(number, pre_bonus_moves: pre_bonus_moves)
   for move in moves {
     if replayed.play(move) { replayed.skip_ahead() }
   }
@@ -325,12 +332,12 @@ pub fn replay(number: ShiftNumber, moves: [Move], older_moves: Size = 0) -> Shif
   replayed
 }
 
-// Replays a save to play on from it. Older moves that were skipped don't use up any new ones'
+// Replays a save to play on from it. Pre-bonus moves that were skipped don't use up any new ones'
 // bonus.
-pub fn reopen(number: ShiftNumber, moves: [Move], older_moves: Size) -> Shift {
-  replayed = replay(number, moves, older_moves: older_moves)
-  if not (0 < replayed.moves.size < older_moves) { return replayed }
-  Shift { ..replayed, older_moves: replayed.moves.size }
+pub fn reopen(number: ShiftNumber, moves: [Move], pre_bonus_moves: Size) -> Shift {
+  replayed = replay(number, moves, pre_bonus_moves: pre_bonus_moves)
+  if not (0 < replayed.moves.size < pre_bonus_moves) { return replayed }
+  Shift { ..replayed, pre_bonus_moves: replayed.moves.size }
 }
 
 pub fn Shift.peeks_left(self) -> Int { peeks_per_shift - @moves.count(move => move == :peek) }

@@ -138,9 +138,9 @@ test "any mix of drops, peeks and help goes as the model says, and so does its r
   var rng = random.new(seed)
 
   // One game in four began before there were bonuses, and so with nothing in the house.
-  older_moves: Size = if rng.below(4) == 0 { rng.between(1, 10) } else { 0 }
-  house = if older_moves == 0 { 40 } else { 0 }
-  var played = Shift(number, older_moves: older_moves)
+  pre_bonus_moves: Size = if rng.below(4) == 0 { rng.between(1, 10) } else { 0 }
+  house = if pre_bonus_moves == 0 { 40 } else { 0 }
+  var played = Shift(number, pre_bonus_moves: pre_bonus_moves)
   floor = Floor {
     pile: played.game.shelf,
     stock: played.game.books.stock,
@@ -151,11 +151,11 @@ test "any mix of drops, peeks and help goes as the model says, and so does its r
   var model = Model { number, floor }
   for _ in 0..rng.between(1, 40) {
     move = random_move(played, edit rng)
-    model.offers_bonus = played.moves.size >= older_moves
+    model.offers_bonus = played.moves.size >= pre_bonus_moves
     expect played.play(move) == model.play(move)
     played.skip_ahead()
     expect_alike(played, model)
   }
 
-  expect replay(number, played.moves, older_moves: older_moves) == played
+  expect replay(number, played.moves, pre_bonus_moves: pre_bonus_moves) == played
 }

@@ -209,11 +209,15 @@ fn any_moves(edit rng: random.Rng) -> List<Move> {
 // Stores moves in one of the three ways that the page has saved them, and opens them.
 fn open_any_save(tab: BrowserTab, number: Int, edit rng: random.Rng) {
   moves = any_moves(edit rng)
-  older_moves = rng.between(0, moves.size)
+  pre_bonus_moves = rng.between(0, moves.size)
   match number % 3 {
     0 => tab.store(:local, "progress", old_save_of(number, moves))
     1 => tab.store(:local, "progress/{number}", old_save_of(number, moves))
-    else => tab.store(:local, "progress/{number}", save_of(number, moves, older_moves: older_moves))
+    else => tab.store(
+      :local,
+      "progress/{number}",
+      save_of(number, moves, pre_bonus_moves: pre_bonus_moves),
+    )
   }
 
   tab.visit("/?shift={number}")
