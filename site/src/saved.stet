@@ -4,7 +4,7 @@ import json { Json }
 import router
 import storage
 import widgets/toasts
-import ./shift { Move, Shift, ShiftNumber }
+import ./shift { Move, Shift, ShiftNumber, replay }
 
 data Progress { number: ShiftNumber = 1, moves: List<Move> = [], pre_bonus_moves: Size? = none }
 
@@ -16,21 +16,26 @@ Progress is Json {
 // A save from before there were bonuses has no such count, since all of its moves are from then.
 fn Progress.pre_bonus_count(self) -> Size { @pre_bonus_moves else @moves.size }
 
-fn Progress.reopen(self, number: ShiftNumber) -> Shift {
-  shift.reopen(number, @moves, @pre_bonus_count())
+fn Progress.of(played: Shift) -> Progress {
+  Progress { number: played.number, moves: played.moves, pre_bonus_moves: played.pre_bonus_moves }
+}
+
+// Whether this is the very list of moves that the game would save.
+fn Progress.lists(self, played: Shift) -> Bool {
+  @moves == played.moves and @pre_bonus_count() == played.pre_bonus_moves
 }
 
 // A replay skips any move that the rules refuse, so a save may list more moves than its game has.
-fn Progress.holds(self, played: Shift) -> Bool {
-  spec reopened = shift.reopen(played.number, @moves, @pre_bonus_moves else @moves.size)
+fn Progress.opens_as(self, played: Shift) -> Bool {
+  spec count = @pre_bonus_moves else @moves.size
+  spec opened = replay(played.number, @moves, pre_bonus_moves: count)
   claim result
-    == ((@moves == played.moves and (@pre_bonus_moves else @moves.size) == played.pre_bonus_moves)
-      or (reopened.moves == played.moves and reopened.pre_bonus_moves == played.pre_bonus_moves))
+    == ((@moves == played.moves and count == played.pre_bonus_moves)
+      or (opened.moves == played.moves and opened.pre_bonus_moves == played.pre_bonus_moves))
 
   // A replay can take most of a second, and a save that this tab wrote needs none.
-  if @moves == played.moves and @pre_bonus_count() == played.pre_bonus_moves { return true }
-  opened = @reopen(played.number)
-  opened.moves == played.moves and opened.pre_bonus_moves == played.pre_bonus_moves
+  if @lists(played) { return true }
+  Progress.of(replay(played.number, @moves, pre_bonus_moves: @pre_bonus_count())).lists(played)
 }
 
 // For each shift, the most customers that have been paid exactly.
@@ -120,7 +125,8 @@ pub fn open(number: ShiftNumber) -> Shift {
   // No move that's made from now on counts as one from before bonuses.
   claim result.pre_bonus_moves <= result.moves.size or result.moves.is_empty()
 
-  (@unsaved.get(number)?.progress else read(number)).reopen(number)
+  found = @unsaved.get(number)?.progress else read(number)
+  replay(number, found.moves, pre_bonus_moves: found.pre_bonus_count())
 }
 
 fn number_in_address() -> ShiftNumber? { ShiftNumber.of(try router.query("shift")?.to_int()) }
@@ -146,23 +152,16 @@ pub fn discard(played: Shift) {
   claim before erase(number) {
     number == played.number
       and last read(number) returned found
-      and (found.holds(played) or (old @unsaved).get(number)?.outdated == found)
+      and (found.opens_as(played) or (old @unsaved).get(number)?.outdated == found)
   }
-
-  claim read(played.number) called
-  claim after read(_) returned found { not found.holds(played) or erase called }
 
   // No save is left that would open as this game again.
-  claim after read(_) returned found {
-    reopened = found.reopen(played.number)
-    reopened.moves != played.moves
-      or reopened.pre_bonus_moves != played.pre_bonus_moves
-      or erase called
-  }
+  claim read(played.number) called
+  claim after read(_) returned found { not found.opens_as(played) or erase called }
 
   outdated = @unsaved.swap_remove(played.number)?.outdated
   stored = read(played.number)
-  if outdated == stored or stored.holds(played) { erase(played.number) }
+  if outdated == stored or stored.opens_as(played) { erase(played.number) }
 }
 
 pub fn best(number: Int) -> Int? { @bests.value.exact.get(number) }

@@ -320,24 +320,29 @@ pub fn Shift.skip_ahead(edit self) {
   @call_next()
 }
 
+// Opens a saved game, by making its moves again. Any that the rules refuse are skipped.
 pub fn replay(number: ShiftNumber, moves: [Move], pre_bonus_moves: Size = 0) -> Shift {
-  claim result.pre_bonus_moves == pre_bonus_moves
   claim result.number == number and result.game.phase is :aiming | :over(_)
+  claim result.pre_bonus_moves
+    == if result.moves.is_empty() {
+      pre_bonus_moves
+    } else {
+      min(pre_bonus_moves, result.moves.size)
+    }
 
   var replayed = Shift(number, pre_bonus_moves: pre_bonus_moves)
   for move in moves {
     if replayed.play(move) { replayed.skip_ahead() }
   }
 
-  replayed
-}
-
-// Replays a save to play on from it. Pre-bonus moves that were skipped don't use up any new ones'
-// bonus.
-pub fn reopen(number: ShiftNumber, moves: [Move], pre_bonus_moves: Size) -> Shift {
-  replayed = replay(number, moves, pre_bonus_moves: pre_bonus_moves)
-  if not (0 < replayed.moves.size < pre_bonus_moves) { return replayed }
-  Shift { ..replayed, pre_bonus_moves: replayed.moves.size }
+  // Skipped moves leave the count too high, which would cost as many new moves their bonus. But if
+  // no move was accepted it stays, since a count of 0 means a house that began with the bonuses.
+  accepted = replayed.moves.size
+  if 0 < accepted < pre_bonus_moves {
+    Shift { ..replayed, pre_bonus_moves: accepted }
+  } else {
+    replayed
+  }
 }
 
 pub fn Shift.peeks_left(self) -> Int { peeks_per_shift - @moves.count(move => move == :peek) }

@@ -4,6 +4,11 @@ import ./game { Ending }
 import ./sample_games { every_coin, finish_push, random_drop, whole_shift }
 import ./shelf { brake_tick }
 
+// This is here because only this module's tests can build a Shift.
+pub fn with_pre_bonus_moves(played: Shift, count: Size) -> Shift {
+  Shift { ..played, pre_bonus_moves: count }
+}
+
 // Counts the money afresh, with none of the game's own sums or tables.
 fn count_money(state: Game) -> Int {
   var total = state.books.paid_out + state.books.house + state.books.reserve

@@ -4,7 +4,7 @@ import random
 import ./coins { Coin, worth }
 import ./dealer
 import ./shelf { Shelf, landing, value }
-import ./shift { Move, Shift, ShiftNumber, replay }
+import ./shift { Move, Shift, ShiftNumber, replay, with_pre_bonus_moves }
 
 // All that a second chance puts back. `stars` and `in_par` have an entry for each customer served.
 data Floor {
@@ -157,5 +157,13 @@ test "any mix of drops, peeks and help goes as the model says, and so does its r
     expect_alike(played, model)
   }
 
-  expect replay(number, played.moves, pre_bonus_moves: pre_bonus_moves) == played
+  // A replay of any moves counts no more of them as from before bonuses than there are.
+  count = if played.moves.is_empty() {
+    pre_bonus_moves
+  } else {
+    min(pre_bonus_moves, played.moves.size)
+  }
+
+  expect replay(number, played.moves, pre_bonus_moves: pre_bonus_moves)
+    == with_pre_bonus_moves(played, count)
 }
