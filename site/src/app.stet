@@ -19,22 +19,21 @@ claim never uses shift.Shift.play except [play.make_move, shift.replay]
 
 // Nothing else is stored but the latest shift, the best results and the sound's switch.
 claim never uses Storage.set except [
-  saved.write,
-  saved.erase,
+  saved.save_game,
+  saved.clear_save,
   saved.make_latest,
-  saved.keep_best,
+  saved.save_best,
   sound.toggle,
 ]
 
 // Only a move writes over a saved game, and only starting over throws one away.
-claim never uses saved.write except [saved.keep]
-claim never uses saved.keep except [play.make_move]
-claim never uses saved.erase except [saved.discard]
-claim never uses saved.discard except [play.start_over]
+claim never uses saved.save_game except [play.make_move]
+claim never uses saved.clear_save except [saved.forget_game]
+claim never uses saved.forget_game except [play.start_over]
 
 // A game that's under way, or that a second chance could reopen, is only thrown away after a yes
 // to a question about that very game, which names its shift.
-claim before saved.discard(played) {
+claim before saved.forget_game(played) {
   played.moves.is_empty()
     or (played.game.phase is :over(_) and not played.allows(:second_chance))
     or (dialog.confirm(title: "Give up shift {played.number}?") returned true

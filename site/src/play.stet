@@ -66,7 +66,7 @@ pub action start_over() {
   // The answer is about this game, whatever is showing by the time that it comes.
   given_up = copy @current
   if given_up.can_go_on() and not await confirm_giving_up(given_up) { return }
-  saved.discard(given_up)
+  saved.forget_game(given_up)
   show(Shift(given_up.number))
   saved.make_latest(given_up.number)
 }
@@ -99,11 +99,11 @@ pub fn nudge_chute(notches: Int) {
 }
 
 fn make_move(move: Move) {
-  claim after Shift.play(_, _) returned true { saved.keep called }
+  claim after Shift.play(_, _) returned true { saved.save_game called }
 
   if not @current.play(move) { return }
   @is_browsing = false
-  saved.keep(@current)
+  saved.save_game(@current)
   saved.make_latest(@current.number)
   match move {
     :drop_coin(dropped, _) => sound_drop(dropped)
@@ -183,5 +183,5 @@ task record_result {
   run while @phase is :over(_)
   restart on @current.number, @current.game.stars(), saved.best(@current.number)
 
-  saved.keep_best(@current.number, @current.game.stars())
+  saved.save_best(@current.number, @current.game.stars())
 }

@@ -72,7 +72,7 @@ pub proof fn shifts_share_no_key(one: ShiftNumber, other: ShiftNumber) {
   claim (key_of(one) == key_of(other)) == (one == other)
 }
 
-fn read(number: ShiftNumber) -> Progress {
+fn read_save(number: ShiftNumber) -> Progress {
   if Storage.get(:local, key_of(number)) is some(text) {
     return json.try_decode<Progress>(text) else Progress { number }
   }
@@ -80,39 +80,9 @@ fn read(number: ShiftNumber) -> Progress {
   if @single_save.value.number == number { @single_save.value } else { Progress { number } }
 }
 
-fn store(progress: Progress) -> Bool {
+// Returns false if the browser refuses.
+fn try_storing(progress: Progress) -> Bool {
   Storage.set(:local, key_of(progress.number), json.encode(progress))
-}
-
-fn write(number: ShiftNumber, moves: List<Move>, pre_bonus_moves: Size) {
-  claim before Storage.set(_, key, _) { key == key_of(number) }
-
-  progress = Progress { number, moves, pre_bonus_moves }
-  if store(progress) {
-    _ = @unsaved.swap_remove(number)
-    return
-  }
-
-  if not @unsaved.has(number) {
-    toasts.show("Your changes couldn't be saved on this device.", kind: :error, duration: 0s)
-  }
-
-  @unsaved[number] = Unsaved { progress, outdated: read(number) }
-}
-
-// Removing a save takes no room, so it works when the browser won't store a fresh game over it.
-fn erase(number: ShiftNumber) {
-  claim before Storage.set(_, key, _) {
-    key == key_of(number) or (key == "progress" and @single_save.value.number == number)
-  }
-
-  claim before store(fresh) { fresh.moves.is_empty() and fresh.pre_bonus_count() == 0 }
-
-  if store(Progress { number, pre_bonus_moves: 0 }) { return }
-  _ = Storage.set(:local, key_of(number), none)
-
-  // A slot can only write a value, so the single save is removed by its key. The slot hears of it.
-  if @single_save.value.number == number { _ = Storage.set(:local, single_key, none) }
 }
 
 // The shift that the address names, or else the one that was last moved in or reached by a button.
@@ -125,7 +95,7 @@ pub fn open(number: ShiftNumber) -> Shift {
   // No move that's made from now on counts as one from before bonuses.
   claim result.pre_bonus_moves <= result.moves.size or result.moves.is_empty()
 
-  found = @unsaved.get(number)?.progress else read(number)
+  found = @unsaved.get(number)?.progress else read_save(number)
   replay(number, found.moves, pre_bonus_moves: found.pre_bonus_count())
 }
 
@@ -137,33 +107,64 @@ pub fn make_latest(number: ShiftNumber) {
   if number_in_address() != number { router.replace("?shift={number}") }
 }
 
-pub fn keep(played: Shift) {
-  claim before write(number, moves, pre_bonus_moves) {
-    number == played.number and moves == played.moves and pre_bonus_moves == played.pre_bonus_moves
+// If the browser won't store the game, the player is told, and it's held in `unsaved`.
+pub fn save_game(played: Shift) {
+  claim before try_storing(progress) {
+    progress.number == played.number
+      and progress.moves == played.moves
+      and progress.pre_bonus_moves == played.pre_bonus_moves
   }
 
-  claim write called
+  claim try_storing called
+  claim before Storage.set(_, key, _) { key == key_of(played.number) }
 
-  write(played.number, played.moves, played.pre_bonus_moves)
+  progress = Progress.of(played)
+  if try_storing(progress) {
+    _ = @unsaved.swap_remove(played.number)
+    return
+  }
+
+  if not @unsaved.has(played.number) {
+    toasts.show("Your changes couldn't be saved on this device.", kind: :error, duration: 0s)
+  }
+
+  @unsaved[played.number] = Unsaved { progress, outdated: read_save(played.number) }
 }
 
-// Another tab may have saved a different game of this shift, and that one is left alone.
-pub fn discard(played: Shift) {
-  claim before erase(number) {
+// Clears the shift's save, unless it's a different game that another tab has saved.
+pub fn forget_game(played: Shift) {
+  claim before clear_save(number) {
     number == played.number
-      and last read(number) returned found
+      and last read_save(number) returned found
       and (found.opens_as(played) or (old @unsaved).get(number)?.outdated == found)
   }
 
   // No save is left that would open as this game again.
-  claim read(played.number) called
-  claim after read(_) returned found { not found.opens_as(played) or erase called }
+  claim read_save(played.number) called
+  claim after read_save(_) returned found { not found.opens_as(played) or clear_save called }
 
   outdated = @unsaved.swap_remove(played.number)?.outdated
-  stored = read(played.number)
-  if outdated == stored or stored.opens_as(played) { erase(played.number) }
+  stored = read_save(played.number)
+  if outdated == stored or stored.opens_as(played) { clear_save(played.number) }
+}
+
+// Leaves the shift with a fresh game, whatever was saved for it.
+fn clear_save(number: ShiftNumber) {
+  claim before Storage.set(_, key, _) {
+    key == key_of(number) or (key == "progress" and @single_save.value.number == number)
+  }
+
+  claim before try_storing(fresh) { fresh.moves.is_empty() and fresh.pre_bonus_count() == 0 }
+
+  if try_storing(Progress { number, pre_bonus_moves: 0 }) { return }
+
+  // Removing a save takes no room, so it works when the browser won't store a fresh game over it.
+  _ = Storage.set(:local, key_of(number), none)
+
+  // A slot can only write a value, so the single save is removed by its key. The slot hears of it.
+  if @single_save.value.number == number { _ = Storage.set(:local, single_key, none) }
 }
 
 pub fn best(number: Int) -> Int? { @bests.value.exact.get(number) }
 
-pub fn keep_best(number: Int, exact: Size) { @bests.change(it => it.record(number, exact)) }
+pub fn save_best(number: Int, exact: Size) { @bests.change(it => it.record(number, exact)) }
