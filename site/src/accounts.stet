@@ -46,7 +46,7 @@ view Queue() {
 }
 
 fn outcome(receipt: Receipt) -> Text {
-  if receipt.is_in_par { return "{money(receipt.owed)} in par" }
+  if receipt.is_star_in_par { return "{money(receipt.owed)} in par" }
   if receipt.has_star() { return "{money(receipt.owed)} exactly" }
   amount = if receipt.is_exact() { money(receipt.owed) } else { "{money(receipt.excess())} over" }
   if receipt.is_helped { "{amount} with help" } else { amount }

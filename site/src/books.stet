@@ -15,8 +15,8 @@ pub data Receipt {
   tip: Int,
   bonus: Int = 0,
   is_helped: Bool = false,
-  // Whether it's a star that was earned in par or fewer drops.
-  is_in_par: Bool = false,
+  // Par or fewer drops aren't enough for this, since they may overpay, or be for a helped customer.
+  is_star_in_par: Bool = false,
 }
 
 pub fn Receipt.excess(self) -> Int { @paid - @owed }
@@ -63,7 +63,7 @@ pub fn Books.settle(
   edit self,
   owed: Int,
   is_helped: Bool = false,
-  is_within_par: Bool = false,
+  took_par_or_fewer: Bool = false,
 ) -> Receipt {
   proved require 0 < owed <= worth(@change)
   claim @cents() == old @cents()
@@ -76,38 +76,28 @@ pub fn Books.settle(
   claim result.tip == if result.paid == owed and not is_helped { min(5, owed) } else { 0 }
 
   // The bonus comes out of the house's tray, as far as that goes.
-  claim result.is_in_par == (result.paid == owed and not is_helped and is_within_par)
-  claim result.bonus == if result.is_in_par { min(5, old @house) } else { 0 }
+  claim result.is_star_in_par == (result.paid == owed and not is_helped and took_par_or_fewer)
+  claim result.bonus == if result.is_star_in_par { min(5, old @house) } else { 0 }
 
   // The house deals only with the reserve, and the customer gets all that fell but the tip.
   claim @house == old @house + result.charge - result.bonus
   claim @paid_out == old @paid_out + result.paid - result.tip
 
-  // No customer leaves more than a tip short, and the house never gains more than the excess.
+  // These two follow from the rest today. They're here to catch a new rule that does harm, which
+  // the claims above would be changed to match: no customer leaves more than a tip short, and exact
+  // change never costs the player anything.
   claim @paid_out - old @paid_out >= owed - 5
-  claim @house - old @house <= worth(old @change) - owed
-
-  // The house loses nothing but one bonus, and never for an excess, for help or for slow work.
-  claim @house >= old @house
-    or (worth(old @change) == owed and not is_helped and is_within_par and @house >= old @house - 5)
-
-  // Exact change never costs the player anything, and neither an avalanche nor help ever pays.
   claim if result.paid == owed { @reserve >= old @reserve }
-  claim if result.paid == owed and not is_helped {
-    @reserve > old @reserve
-  } else {
-    result.tip == 0 and @reserve <= old @reserve
-  }
 
   paid = worth(@change)
   charge = min(paid - owed, @reserve)
   has_star = paid == owed and not is_helped
-  is_in_par = has_star and is_within_par
+  is_star_in_par = has_star and took_par_or_fewer
   tip = if has_star { min(usual_tip, paid) } else { 0 }
-  bonus = if is_in_par { min(usual_bonus, @house) } else { 0 }
+  bonus = if is_star_in_par { min(usual_bonus, @house) } else { 0 }
   @change.clear()
   @paid_out += paid - tip
   @house += charge - bonus
   @reserve += tip + bonus - charge
-  Receipt { owed, paid, charge, tip, bonus, is_helped, is_in_par }
+  Receipt { owed, paid, charge, tip, bonus, is_helped, is_star_in_par }
 }

@@ -26,22 +26,23 @@ test "a customer who was helped keeps all that fell, and an excess is charged as
 
 test "a star within par earns a bonus from the house, and the customer keeps as much as ever" {
   var books = books_with([:quarter, :penny], house: 12)
-  expect books.settle(26, is_within_par: true)
-    == Receipt { owed: 26, paid: 26, charge: 0, tip: 5, bonus: 5, is_in_par: true }
+  expect books.settle(26, took_par_or_fewer: true)
+    == Receipt { owed: 26, paid: 26, charge: 0, tip: 5, bonus: 5, is_star_in_par: true }
   expect (books.reserve, books.house, books.paid_out) == (30, 7, 21)
 }
 
 test "there's no bonus for an excess, for help or for going over par" {
-  (owed, is_helped, is_within_par) = each((25, false, true), (26, true, true), (26, false, false))
+  (owed, is_helped, took_par_or_fewer) =
+    each((25, false, true), (26, true, true), (26, false, false))
   var books = books_with([:quarter, :penny], house: 12)
-  receipt = books.settle(owed, is_helped: is_helped, is_within_par: is_within_par)
-  expect receipt.bonus == 0 and not receipt.is_in_par and books.house == 12 + 26 - owed
+  receipt = books.settle(owed, is_helped: is_helped, took_par_or_fewer: took_par_or_fewer)
+  expect receipt.bonus == 0 and not receipt.is_star_in_par and books.house == 12 + 26 - owed
 }
 
 test "the house pays a bonus only as far as it can" {
   house: Size = each(0, 3, 5)
   var books = books_with([:penny], house: house)
-  expect books.settle(1, is_within_par: true).bonus == house
+  expect books.settle(1, took_par_or_fewer: true).bonus == house
   expect (books.reserve, books.house, books.paid_out) == (21 + house, 0, 0)
 }
 

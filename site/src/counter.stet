@@ -60,7 +60,7 @@ fn verdict(receipt: Receipt) -> Text {
     return "Exact change in par! {tip} and a {money(receipt.bonus)} bonus."
   }
 
-  if receipt.is_in_par { return "Exact change in par! {tip}, but the house is empty." }
+  if receipt.is_star_in_par { return "Exact change in par! {tip}, but the house is empty." }
   if receipt.has_star() { return "Exact change! {tip}." }
   if receipt.is_exact() { return "Exact change with help, so no star and no tip." }
   help = if receipt.is_helped { " with help" } else { "" }

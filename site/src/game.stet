@@ -53,8 +53,8 @@ pub type Game {
   claim every receipt in @receipts { not receipt.is_helped or receipt.tip == 0 }
   // A customer brings one bonus at most, and only with a star in par.
   claim every receipt in @receipts {
-    0 <= receipt.bonus <= (if receipt.is_in_par { 5 } else { 0 })
-      and if receipt.is_in_par { receipt.paid == receipt.owed and not receipt.is_helped }
+    0 <= receipt.bonus <= (if receipt.is_star_in_par { 5 } else { 0 })
+      and if receipt.is_star_in_par { receipt.paid == receipt.owed and not receipt.is_helped }
   }
   claim @books.house >= @opening_house - 5 * @receipts.size
   // The game ends for these three reasons and no other, and the first that applies is the ending.
@@ -147,8 +147,8 @@ pub fn Game.tick(edit self, par: Int) -> List<Piece> {
       and receipt.paid == change
       and receipt.charge == min(change - @owed, old @books.reserve)
       and receipt.tip == (if change == @owed and not @is_helped { min(5, change) } else { 0 })
-      and receipt.is_in_par == (change == @owed and not @is_helped and @drops_made <= par)
-      and receipt.bonus == (if receipt.is_in_par { min(5, old @books.house) } else { 0 })
+      and receipt.is_star_in_par == (change == @owed and not @is_helped and @drops_made <= par)
+      and receipt.bonus == (if receipt.is_star_in_par { min(5, old @books.house) } else { 0 })
       and @books.reserve
         == max(0, old @books.reserve - (change - @owed)) + receipt.tip + receipt.bonus
   } else {
@@ -170,7 +170,7 @@ pub fn Game.tick(edit self, par: Int) -> List<Piece> {
 
   is_paid = worth(@books.change) >= @owed
   receipt = if is_paid {
-    some(@books.settle(@owed, is_helped: @is_helped, is_within_par: @drops_made <= par))
+    some(@books.settle(@owed, is_helped: @is_helped, took_par_or_fewer: @drops_made <= par))
   } else {
     none
   }
@@ -261,7 +261,7 @@ pub fn Game.stars(self) -> Size {
   @receipts.count(receipt => receipt.has_star())
 }
 
-pub fn Game.in_par_count(self) -> Size { @receipts.count(receipt => receipt.is_in_par) }
+pub fn Game.in_par_count(self) -> Size { @receipts.count(receipt => receipt.is_star_in_par) }
 
 // Whether the customer at this place in the queue has been shown.
 pub spec fn Game.was_helped(self, place: Int) -> Bool {

@@ -238,6 +238,8 @@ pub fn Shift.attend(edit self) {
   make_drop(edit @game, edit @checkpoint, @order, coin, aim)
 }
 
+// A method has to leave a shift's claims true, and in `play` they aren't until the move has been
+// listed too. So this takes just the fields that it needs.
 fn make_drop(
   edit game: Game,
   edit checkpoint: Checkpoint?,
@@ -262,12 +264,12 @@ pub fn Shift.tick(edit self) -> List<Piece> {
   // there were bonuses can the house be short of it.
   claim if @game.receipts.size > old @game.receipts.size {
     @game.receipts.last() is some(receipt)
-      and receipt.is_in_par
+      and receipt.is_star_in_par
         == (receipt.paid == @order.owed
           and not @game.is_helped
           and 1 <= @game.drops_made <= @order.drops.size
           and @moves.size > @pre_bonus_moves)
-      and receipt.bonus == (if receipt.is_in_par { min(5, old @game.books.house) } else { 0 })
+      and receipt.bonus == (if receipt.is_star_in_par { min(5, old @game.books.house) } else { 0 })
       and if @pre_bonus_moves == 0 { old @game.books.house >= 5 and @moves.size > 0 }
   }
 
@@ -286,6 +288,8 @@ pub fn Shift.tick(edit self) -> List<Piece> {
   @game.tick(@par_for_bonus())
 }
 
+// A move from before there were bonuses earns none. So while the latest move is one of those, this
+// is 0 even if the order has a par, and no order can be paid in 0 drops.
 fn Shift.par_for_bonus(self) -> Int {
   if @moves.size > @pre_bonus_moves { @order.drops.size } else { 0 }
 }

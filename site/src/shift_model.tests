@@ -57,12 +57,12 @@ fn Model.drop_coin(edit self, coin: Coin, aim: Int) {
   floor.reserve = max(0, floor.reserve - excess) + tip
   floor.change = 0
 
-  is_in_par = @offers_bonus
+  is_star_in_par = @offers_bonus
     and has_star
     and not floor.order.drops.is_empty()
     and floor.drops <= floor.order.drops.size
-  floor.in_par.push(is_in_par)
-  if is_in_par {
+  floor.in_par.push(is_star_in_par)
+  if is_star_in_par {
     bonus = min(5, floor.house)
     floor.house -= bonus
     floor.reserve += bonus
@@ -111,7 +111,7 @@ fn expect_alike(played: Shift, model: Model) {
   expect (worth(game.books.change), game.books.paid_out, game.books.house, game.books.reserve)
     == (floor.change, floor.kept, floor.house, floor.reserve)
   expect game.receipts.map(receipt => receipt.has_star()) == floor.stars
-  expect game.receipts.map(receipt => receipt.is_in_par) == floor.in_par
+  expect game.receipts.map(receipt => receipt.is_star_in_par) == floor.in_par
   expect game.drops_made == floor.drops
   expect game.helped_count() == model.shown.size
   expect (played.chances_left(), played.peeks_left(), played.is_peeking())
