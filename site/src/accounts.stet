@@ -1,5 +1,5 @@
 // The reserve, the orders so far, and where every cent is.
-import ./books { Receipt }
+import ./books { Outcome, Receipt }
 import ./coins { money, worth }
 import ./customers
 import ./game { Game, customer_count }
@@ -32,12 +32,7 @@ view Queue() {
         <li class.current={place == play.current.game.customer()}>
           <span>{customers.in_queue(play.current.number, place).title}</span>
           if play.current.game.receipts.get(place) is some(receipt) {
-            <b
-              class.exact={receipt.has_star()}
-              class.helped={receipt.is_helped and receipt.is_exact()}
-            >
-              {outcome(receipt)}
-            </b>
+            <b class={class_of(receipt.outcome())}>{caption(receipt)}</b>
           }
         </li>
       }
@@ -45,11 +40,20 @@ view Queue() {
   </section>
 }
 
-fn outcome(receipt: Receipt) -> Text {
-  if receipt.is_star_in_par { return "{money(receipt.owed)} in par" }
-  if receipt.has_star() { return "{money(receipt.owed)} exactly" }
-  amount = if receipt.is_exact() { money(receipt.owed) } else { "{money(receipt.excess())} over" }
-  if receipt.is_helped { "{amount} with help" } else { amount }
+table class_of(outcome: Outcome) -> Literal {
+  :star_in_par or :star    => "exact"
+  :exact_with_help         => "helped"
+  :over or :over_with_help => ""
+}
+
+fn caption(receipt: Receipt) -> Text {
+  match receipt.outcome() {
+    :star_in_par => "{money(receipt.owed)} in par"
+    :star => "{money(receipt.owed)} exactly"
+    :exact_with_help => "{money(receipt.owed)} with help"
+    :over => "{money(receipt.excess())} over"
+    :over_with_help => "{money(receipt.excess())} over with help"
+  }
 }
 
 // The total is added up afresh from the rows, so the player can watch it stay the same.

@@ -7,7 +7,7 @@ pub const usual_tip = 5
 // The house pays this much for a star that's earned in par or fewer drops.
 pub const usual_bonus = 5
 
-// How one order went. `charge` came out of the reserve, and `tip` and `bonus` went into it.
+// What one order came to. `charge` came out of the reserve, and `tip` and `bonus` went into it.
 pub data Receipt {
   owed: Int,
   paid: Int,
@@ -23,6 +23,18 @@ pub fn Receipt.excess(self) -> Int { @paid - @owed }
 pub fn Receipt.is_exact(self) -> Bool { @paid == @owed }
 pub fn Receipt.has_star(self) -> Bool { @is_exact() and not @is_helped }
 pub fn Receipt.is_covered(self) -> Bool { @charge == @excess() }
+
+// The five ways that an order can go, as the player is told of them.
+pub type Outcome = star_in_par | star | exact_with_help | over | over_with_help
+
+pub fn Receipt.outcome(self) -> Outcome {
+  if @has_star() {
+    return if @is_star_in_par { :star_in_par } else { :star }
+  }
+
+  if @is_exact() { return :exact_with_help }
+  if @is_helped { :over_with_help } else { :over }
+}
 
 // `stock` has the coins left to drop, and `change` those that have fallen for this customer.
 // `paid_out` is what earlier customers kept. `house` pays the bonuses, and is repaid for excesses.

@@ -63,3 +63,17 @@ test "the reserve covers an excess of all that it has, and not a cent more" {
   expect books.settle(owed).is_covered() == (owed == 5)
   expect (books.reserve, books.house) == (0, 20)
 }
+
+test "a receipt says how its order went" {
+  (owed, is_helped, took_par_or_fewer, outcome) = each(
+    (26, false, true, Outcome.star_in_par),
+    (26, false, false, Outcome.star),
+    (26, true, true, Outcome.exact_with_help),
+    (25, false, true, Outcome.over),
+    (25, true, true, Outcome.over_with_help),
+  )
+
+  var books = books_with([:quarter, :penny])
+  receipt = books.settle(owed, is_helped: is_helped, took_par_or_fewer: took_par_or_fewer)
+  expect receipt.outcome() == outcome
+}

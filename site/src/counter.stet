@@ -56,14 +56,17 @@ fn mood_after(receipt: Receipt?) -> Mood {
 
 fn verdict(receipt: Receipt) -> Text {
   tip = "You get a {money(receipt.tip)} tip"
-  if receipt.bonus > 0 {
-    return "Exact change in par! {tip} and a {money(receipt.bonus)} bonus."
+  match receipt.outcome() {
+    :star_in_par if receipt.bonus == 0 => "Exact change in par! {tip}, but the house is empty."
+    :star_in_par => "Exact change in par! {tip} and a {money(receipt.bonus)} bonus."
+    :star => "Exact change! {tip}."
+    :exact_with_help => "Exact change with help, so no star and no tip."
+    :over => excess_verdict(receipt, "")
+    :over_with_help => excess_verdict(receipt, " with help")
   }
+}
 
-  if receipt.is_star_in_par { return "Exact change in par! {tip}, but the house is empty." }
-  if receipt.has_star() { return "Exact change! {tip}." }
-  if receipt.is_exact() { return "Exact change with help, so no star and no tip." }
-  help = if receipt.is_helped { " with help" } else { "" }
+fn excess_verdict(receipt: Receipt, help: Str) -> Text {
   if receipt.is_covered() {
     return "Too much{help}! {money(receipt.charge)} comes out of your reserve."
   }
