@@ -89,8 +89,9 @@ canvas {
   h1 { flex-basis: 100%; font-size: 1.1rem; text-align: center }
 }
 
-/* A wide window that's too small for three columns has the machine at its full height, and the
-   header, the customer and the buttons beside it. Other style sheets repeat this query. */
+/* The sideways layout. A wide window that's too small for three columns has the machine at its full
+   height, and the header, the customer and the buttons beside it. Browsers can't name a query, so
+   three other sheets repeat this one, and layout.tests checks that the copies agree. */
 @media (orientation: landscape) and (min-width: 560px) and ((max-width: 940px) or (max-height: 619px)) {
   .phone-reserve { display: block }
 

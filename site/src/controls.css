@@ -55,6 +55,7 @@
   .moves { display: flex; height: 48px }
 }
 
+/* In the sideways layout (style.css), the buttons are a panel of their own beside the machine. */
 @media (orientation: landscape) and (min-width: 560px) and ((max-width: 940px) or (max-height: 619px)) {
   .controls {
     grid-area: controls;

@@ -52,6 +52,7 @@ dd { margin: 0; font: bold 1.6rem/1.15 var(--font-heading) }
   .portrait { width: 126px }
 }
 
+/* A narrow or short window has a compact counter, with its figures in one row. */
 @media (max-width: 940px), (orientation: landscape) and (max-height: 619px) {
   .counter { grid-template-columns: 46px 1fr auto; align-items: center; gap: 6px 8px; padding: 10px }
   .portrait { width: 46px }
@@ -66,7 +67,8 @@ dd { margin: 0; font: bold 1.6rem/1.15 var(--font-heading) }
   #speech { grid-column: 1 / -1; min-height: 2.2em; font-size: 0.8rem }
 }
 
-/* Where the counter is narrowest, the portrait moves down to leave the count more room. */
+/* The counter is narrowest on a small upright phone and in the sideways layout (style.css). There
+   the portrait moves down to leave the count more room. */
 @media (max-width: 389px), (orientation: landscape) and (min-width: 560px) and ((max-width: 940px) or (max-height: 619px)) {
   .counter {
     grid-template: "name name order" "portrait speech speech" / 40px 1fr auto;

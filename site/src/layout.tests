@@ -31,6 +31,19 @@ fn is_within(inner: BoundingBox, outer: BoundingBox) -> Bool {
     and inner.y + inner.height <= outer.y + outer.height
 }
 
+const sideways_query = "(orientation: landscape) and (min-width: 560px) and ((max-width: 940px) or (max-height: 619px)) \{"
+
+const page_styles: [u8] = embed "../style.css"
+const controls_styles: [u8] = embed "controls.css"
+const counter_styles: [u8] = embed "counter.css"
+const summary_styles: [u8] = embed "summary.css"
+
+test "the four style sheets agree on which windows get the sideways layout" {
+  for sheet in [page_styles, controls_styles, counter_styles, summary_styles] {
+    expect sheet.contains(sideways_query)
+  }
+}
+
 test "on a phone that's held sideways, a coin can be aimed and dropped without scrolling" {
   (width, height) = each((667, 375), (844, 390), (900, 650))
   tab = open_game()

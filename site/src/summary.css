@@ -25,6 +25,8 @@ p { margin: 0 }
   button { padding-inline: 10px; font-size: 0.9rem }
 }
 
+/* In the sideways layout (style.css), the machine has no frame, so the summary takes the same cell
+   of the grid as the picture. */
 @media (orientation: landscape) and (min-width: 560px) and ((max-width: 940px) or (max-height: 619px)) {
   .summary { position: relative; inset: auto; grid-area: machine; align-self: center; gap: 6px; margin: 10px; padding: 12px 8px; font-size: 0.9rem }
   h2 { font-size: 1.3rem }
