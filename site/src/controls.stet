@@ -1,5 +1,6 @@
 // The buttons below the machine, and the keys that do the same jobs.
 import widgets/shortcuts { Command }
+import ./chute
 import ./coins { Coin }
 import ./play
 
@@ -22,11 +23,11 @@ pub live commands: List<Command<Control>> = [
 
 pub fn run(control: Control, is_repeat: Bool) {
   match control {
-    :nudge(notches) => play.nudge_chute(notches)
-    :choose(coin) => play.choose(coin)
+    :nudge(notches) => chute.nudge(notches)
+    :choose(coin) => chute.choose(coin)
     :peek => play.peek()
     // A key that's held down mustn't empty the stock, or spend help that can't be had back.
-    :drop_coin => if not is_repeat { play.drop_coin() }
+    :drop_coin => if not is_repeat { chute.drop_coin() }
     :second_chance => if not is_repeat { play.take_second_chance() }
     :show_me => if not is_repeat { play.call_attendant() }
   }
@@ -60,7 +61,7 @@ pub view Controls() {
       >
         "Peek ×{play.current.peeks_left()}"
       </button>
-      <button class="primary drop" disabled={not play.is_aiming} on.click={play.drop_coin()}>
+      <button class="primary drop" disabled={not play.is_aiming} on.click={chute.drop_coin()}>
         "Drop"
       </button>
     </div>
@@ -73,9 +74,9 @@ view CoinButton(coin: Coin) {
   <button
     class="plain"
     aria-label="{coin.label}, {@left} left"
-    aria-pressed={play.coin == coin}
+    aria-pressed={chute.coin == coin}
     disabled={@left == 0}
-    on.click={play.choose(coin)}
+    on.click={chute.choose(coin)}
   >
     <span class="coin {coin.name}" style.width="{coin.radius + 7.0}px">"{coin.cents}"</span>
     <small>"×{@left}"</small>

@@ -1,6 +1,7 @@
 // The canvas that shows the machine, on which the player aims.
 import browser
 import ./camera { aim_at, picture_height, picture_width }
+import ./chute
 import ./coins { money }
 import ./guide
 import ./play
@@ -12,11 +13,11 @@ pub view Machine() {
   var fingers = Set<Int>()
 
   // Where the chute was aimed before the first of those fingers came down.
-  var earlier_aim = play.aim
+  var earlier_aim = chute.aim
 
   // A finger only aims, since it can't hover to study a drop before making it.
   fn press(event: PointerEvent) {
-    if @fingers.is_empty() { @earlier_aim = play.aim }
+    if @fingers.is_empty() { @earlier_aim = chute.aim }
     if event.touch { _ = @fingers.add(event.id) }
     follow(event)
     @is_pressed = play.is_aiming and event.button == 0 and not event.touch
@@ -26,7 +27,7 @@ pub view Machine() {
   // that the page ignores the rest of a double click on a button that was covering the machine.
   fn release(event: PointerEvent) {
     is_inside = 0.0 <= event.x <= event.width and 0.0 <= event.y <= event.height
-    if @is_pressed and is_inside { play.drop_coin() }
+    if @is_pressed and is_inside { chute.drop_coin() }
     @is_pressed = false
   }
 
@@ -34,7 +35,7 @@ pub view Machine() {
   fn cancel(event: PointerEvent) {
     _ = @fingers.swap_remove(event.id)
     @is_pressed = false
-    play.restore_aim(@earlier_aim)
+    chute.restore_aim(@earlier_aim)
   }
 
   // The keys and the Drop button do the same jobs, so this isn't announced as a control.
@@ -55,12 +56,12 @@ pub view Machine() {
     ></canvas>
   </div>
   <p id="forecast" class="sr-only" role="status">
-    if play.outlook is some(seen) { {guide.caption(seen, play.wanted, play.sight)} }
+    if chute.outlook is some(seen) { {guide.caption(seen, chute.wanted, chute.sight)} }
   </p>
 }
 
 fn follow(event: PointerEvent) {
-  play.aim_chute(aim_at(event.x * picture_width / event.width))
+  chute.move_to(aim_at(event.x * picture_width / event.width))
 }
 
 fn describe(pieces: [Piece]) -> Text {

@@ -1,10 +1,9 @@
 // The shift that's being played, and what the player can do in it.
 import browser
 import widgets/dialog
-import ./coins { Coin, worth }
-import ./forecast { Forecast, Sight, foresee }
+import ./coins { Coin }
 import ./saved
-import ./shelf { Aim, furthest_aim, landed_tick, notch }
+import ./shelf { landed_tick }
 import ./shift { Move, Shift, ShiftNumber }
 import ./sound
 import ./tray { Tray }
@@ -19,34 +18,13 @@ const farewell = 2200ms
 const lesson = 1s
 
 pub var current = saved.resume()
-pub var aim: Aim = furthest_aim / 2
 pub var change_tray = Tray.holding(@current.game.books.change)
-var chosen = Coin.nickel
 
 // Whether the player has come to this shift by a button, and made no move since.
 pub var is_browsing = false
 
 pub live phase = @current.game.phase
 pub live is_aiming = @phase == :aiming and not @current.is_attended()
-
-// The player's coin. Once the chosen kind has run out, it's the first that's left.
-pub live coin = if @current.game.books.stock.has(@chosen) {
-  @chosen
-} else {
-  @current.game.books.stock.first() else @chosen
-}
-
-// The coin in the chute, and where it's aimed.
-pub live chute: (Coin, Int) = @current.attendants_drop() else (@coin, @aim)
-
-pub live wanted = @current.game.owed - worth(@current.game.books.change)
-pub live sight: Sight = if @current.is_peeking() or @current.is_attended() { :peek } else { :guide }
-
-pub live outlook: Forecast? = if @phase == :aiming {
-  foresee(@current.game.shelf, @chute.0, @chute.1, @sight)
-} else {
-  none
-}
 
 fn show(take arrived: Shift) {
   @current = arrived
@@ -80,25 +58,7 @@ fn confirm_giving_up(played: Shift) -> Bool {
   )
 }
 
-pub fn choose(kind: Coin) {
-  if @current.game.books.stock.has(kind) { @chosen = kind }
-}
-
-pub fn aim_chute(to: Aim) {
-  if not @current.is_attended() { @aim = to }
-}
-
-// This takes back aiming that wasn't meant, so it works even if the attendant has since been
-// called.
-pub fn restore_aim(earlier: Aim) { @aim = earlier }
-
-// The rails stop a coin a radius short of each end, so notches beyond that are skipped.
-pub fn nudge_chute(notches: Int) {
-  margin = notch * (@coin.radius / F64(notch)).to_int_clamped(0, 10)
-  aim_chute((@aim.clamp(margin, furthest_aim - margin) + notches * notch).clamp(0, furthest_aim))
-}
-
-fn make_move(move: Move) {
+pub fn make_move(move: Move) {
   claim after Shift.play(_, _) returned true { saved.save_game called }
 
   if not @current.play(move) { return }
@@ -117,8 +77,6 @@ fn sound_drop(dropped: Coin) {
   sound.wake()
   sound.clink(dropped, delay: F64(landed_tick) * tick_ms / 1000.0)
 }
-
-pub fn drop_coin() { make_move(:drop_coin(@coin, @aim)) }
 
 pub fn peek() { make_move(:peek) }
 
@@ -163,10 +121,10 @@ task decline_when_left {
 }
 
 task attend {
-  run while @current.waiting_drop() is not none
+  run while @current.waiting_drop() is some((coin, _))
 
   await sleep(lesson)
-  sound_drop(@chute.0)
+  sound_drop(coin)
   @current.attend()
 }
 

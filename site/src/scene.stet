@@ -2,6 +2,7 @@
 import browser
 import ./cabinet
 import ./camera { Spot, project }
+import ./chute
 import ./coin_art { draw_coin, draw_shadow }
 import ./guide
 import ./play
@@ -17,8 +18,8 @@ pub fn draw(pen: CanvasRenderingContext2D, glow: F64) {
   cabinet.draw_wall(pen, play.current.game.shelf.wall())
   draw_chute(pen)
   draw_pile(pen, play.current.game.shelf)
-  if play.outlook is some(seen) {
-    guide.draw(pen, play.current.game.shelf.pieces, seen, play.wanted, play.sight)
+  if chute.outlook is some(seen) {
+    guide.draw(pen, play.current.game.shelf.pieces, seen, chute.wanted, chute.sight)
   }
 
   for fallen in play.change_tray.fallen {
@@ -29,7 +30,7 @@ pub fn draw(pen: CanvasRenderingContext2D, glow: F64) {
 fn in_chute(above: Spot) -> Spot { Spot { x: above.x, y: cabinet.chute_y, scale: chute_scale } }
 
 fn draw_chute(pen: CanvasRenderingContext2D) {
-  (coin, aim) = play.chute
+  (coin, aim) = chute.held
   (x, y) = landing(coin, aim)
   held = in_chute(project(x, y))
   cabinet.draw_chute(pen, held.x, coin.radius * chute_scale)
