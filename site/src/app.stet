@@ -12,6 +12,7 @@ import ./play
 import ./saved
 import ./shift
 import ./sound
+import ./start_over
 import ./summary { Summary }
 
 // Every control makes its move through `make_move`, which then saves it.
@@ -29,7 +30,7 @@ claim never uses Storage.set except [
 // Only a move writes over a saved game, and only starting over throws one away.
 claim never uses saved.save_game except [play.make_move]
 claim never uses saved.clear_save except [saved.forget_game]
-claim never uses saved.forget_game except [play.start_over]
+claim never uses saved.forget_game except [start_over.request]
 
 // A game that's under way, or that a second chance could reopen, is only thrown away after a yes
 // to a question about that very game, which names its shift.
@@ -37,7 +38,7 @@ claim before saved.forget_game(played) {
   played.moves.is_empty()
     or (played.game.phase is :over(_) and not played.allows(:second_chance))
     or (dialog.confirm(title: "Give up shift {played.number}?") returned true
-      and any play.confirm_giving_up(asked) returned true { identical(asked, played) })
+      and any start_over.confirm_giving_up(asked) returned true { identical(asked, played) })
 }
 
 view Page() {

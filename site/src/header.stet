@@ -2,9 +2,11 @@
 import icons { Icon }
 import ./coins { money }
 import ./help { Help }
+import ./navigation
 import ./play
 import ./shift { ShiftNumber }
 import ./sound
+import ./start_over
 
 pub view Header() {
   var shows_help = false
@@ -20,7 +22,7 @@ pub view Header() {
       class="ghost icon"
       aria-label="Start over"
       data-tip="Start over"
-      on.click={play.start_over()}
+      on.click={start_over.request()}
     >
       <Icon name={icons.rotate_ccw}/>
     </button>
@@ -53,7 +55,7 @@ view ShiftButton(step: Int, label: Str, children: view()) {
     aria-label={label}
     data-tip={label}
     disabled={@target is none}
-    on.click={if @target is some(number) { play.go_to(number) }}
+    on.click={if @target is some(number) { navigation.go_to(number) }}
   >
     children()
   </button>

@@ -1,10 +1,8 @@
 // The shift that's being played, and what the player can do in it.
-import browser
-import widgets/dialog
 import ./coins { Coin }
 import ./saved
 import ./shelf { landed_tick }
-import ./shift { Move, Shift, ShiftNumber }
+import ./shift { Move, Shift }
 import ./sound
 import ./tray { Tray }
 
@@ -26,36 +24,14 @@ pub var is_browsing = false
 pub live phase = @current.game.phase
 pub live is_aiming = @phase == :aiming and not @current.is_attended()
 
-fn show(take arrived: Shift) {
+pub fn show(take arrived: Shift) {
   @current = arrived
   @change_tray = Tray.holding(@current.game.books.change)
 }
 
-// Every move has been saved already, so leaving a shift gives nothing up.
-pub fn go_to(number: ShiftNumber) {
-  show(saved.open(number))
+pub fn browse_to(take arrived: Shift) {
+  show(arrived)
   @is_browsing = true
-  saved.make_latest(number)
-}
-
-pub action start_over() {
-  skip if running
-
-  // The answer is about this game, whatever is showing by the time that it comes.
-  given_up = copy @current
-  if given_up.can_go_on() and not await confirm_giving_up(given_up) { return }
-  saved.forget_game(given_up)
-  show(Shift(given_up.number))
-  saved.make_latest(given_up.number)
-}
-
-fn confirm_giving_up(played: Shift) -> Bool {
-  await dialog.confirm(
-    "Give up shift {played.number}?",
-    detail: "The shelf and your reserve will start afresh.",
-    accept: "Give it up",
-    decline: "Keep playing",
-  )
 }
 
 pub fn make_move(move: Move) {
@@ -108,18 +84,6 @@ task run_machine {
   }
 }
 
-// Back and Forward may revive this page without loading it, after its shift has been played on.
-task resume_when_revived {
-  window.on_pageshow(event => if event.persisted { show(saved.resume()) })
-  await until false
-}
-
-// Stopping the action takes its question away.
-task decline_when_left {
-  window.on_pagehide(_ => start_over.stop())
-  await until false
-}
-
 task attend {
   run while @current.waiting_drop() is some((coin, _))
 
@@ -134,12 +98,4 @@ task see_customer_off {
   await sleep(farewell)
   @change_tray = Tray {}
   @current.call_next()
-}
-
-// A tab that ends another shift in the same moment may write over this result, so it's put back.
-task record_result {
-  run while @phase is :over(_)
-  restart on @current.number, @current.game.stars(), saved.best(@current.number)
-
-  saved.save_best(@current.number, @current.game.stars())
 }

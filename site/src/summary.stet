@@ -1,9 +1,11 @@
 // How a shift went, shown over the machine once it has ended.
 import ./coins { money }
 import ./game { Ending, customer_count }
+import ./navigation
 import ./play
-import ./saved
+import ./results
 import ./shift { ShiftNumber }
+import ./start_over
 
 table headline(ending: Ending, is_perfect: Bool) -> Str {
   :all_served     | true  => "A perfect shift!"
@@ -35,7 +37,7 @@ pub view Summary(ending: Ending) {
         <p>"{@chances.with_noun("second chance", "second chances")} used."</p>
       }
       if @shown > 0 { <p>"{@shown.with_noun("customer", "customers")} shown."</p> }
-      if saved.best(@number) is some(best) and best > @exact {
+      if results.best is some(best) and best > @exact {
         <p>"Your best on this shift is {best}."</p>
       }
     </div>
@@ -44,9 +46,9 @@ pub view Summary(ending: Ending) {
         <button on.click={play.take_second_chance()}>"Second chance"</button>
       }
       // If this took the focus from an arrow, the next Enter could throw the game away.
-      <button autofocus={not play.is_browsing} on.click={play.start_over()}>"Try it again"</button>
+      <button autofocus={not play.is_browsing} on.click={start_over.request()}>"Try it again"</button>
       if ShiftNumber.of(@number + 1) is some(next) {
-        <button class="primary" on.click={play.go_to(next)}>"On to shift {next}"</button>
+        <button class="primary" on.click={navigation.go_to(next)}>"On to shift {next}"</button>
       }
     </div>
   </section>
