@@ -3,6 +3,7 @@ import widgets/shortcuts
 import widgets/toasts
 import widgets/tooltips
 import ./accounts { Accounts }
+import ./clock  // Nothing here names it, but importing it starts its tasks.
 import ./controls { Controls }
 import ./counter { Counter }
 import ./header { Header }

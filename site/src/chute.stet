@@ -18,7 +18,12 @@ pub live coin = if play.current.game.books.stock.has(@chosen) {
 pub live held: (Coin, Int) = play.current.attendants_drop() else (@coin, @aim)
 
 pub live wanted = play.current.game.owed - worth(play.current.game.books.change)
-pub live sight: Sight = if play.current.is_peeking() or play.current.is_attended() { :peek } else { :guide }
+
+pub live sight: Sight = if play.current.is_peeking() or play.current.is_attended() {
+  :peek
+} else {
+  :guide
+}
 
 pub live outlook: Forecast? = if play.phase == :aiming {
   foresee(play.current.game.shelf, @held.0, @held.1, @sight)

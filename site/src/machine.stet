@@ -60,9 +60,7 @@ pub view Machine() {
   </p>
 }
 
-fn follow(event: PointerEvent) {
-  chute.move_to(aim_at(event.x * picture_width / event.width))
-}
+fn follow(event: PointerEvent) { chute.move_to(aim_at(event.x * picture_width / event.width)) }
 
 fn describe(pieces: [Piece]) -> Text {
   var hanging = pieces.filter(piece => piece.disk.y + piece.disk.radius > edge)

@@ -2,6 +2,7 @@
 import browser
 import ./cabinet
 import ./camera { Spot, project }
+import ./change_tray
 import ./chute
 import ./coin_art { draw_coin, draw_shadow }
 import ./guide
@@ -14,7 +15,7 @@ const chute_scale = 0.76
 pub fn draw(pen: CanvasRenderingContext2D, glow: F64) {
   cabinet.draw_case(pen, glow)
   cabinet.draw_shelf(pen)
-  cabinet.draw_tray(pen, play.change_tray.fallen.is_empty())
+  cabinet.draw_tray(pen, change_tray.contents.fallen.is_empty())
   cabinet.draw_wall(pen, play.current.game.shelf.wall())
   draw_chute(pen)
   draw_pile(pen, play.current.game.shelf)
@@ -22,7 +23,7 @@ pub fn draw(pen: CanvasRenderingContext2D, glow: F64) {
     guide.draw(pen, play.current.game.shelf.pieces, seen, chute.wanted, chute.sight)
   }
 
-  for fallen in play.change_tray.fallen {
+  for fallen in change_tray.contents.fallen {
     draw_coin(pen, fallen.coin, fallen.at, turn: fallen.turn)
   }
 }

@@ -13,6 +13,9 @@ pub const furthest_aim = 440
 pub const notch = 5
 pub type Aim = Int where 0 <= it <= furthest_aim
 
+// The shelf moves in fixed ticks, so a drop has the same result at any frame rate.
+pub const tick_ms = 1000.0 / 60.0
+
 // A stroke is timed in ticks. The wall waits for the coin to land, goes out, and comes home.
 pub const landed_tick = 14
 const furthest_tick = 64

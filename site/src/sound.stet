@@ -2,6 +2,8 @@
 import browser
 import storage
 import ./coins { Coin }
+import ./shelf { landed_tick, tick_ms }
+import ./shift { Move }
 
 live muted = storage.slot("muted", false)
 pub live is_on = not @muted.value
@@ -10,9 +12,23 @@ var audio: AudioContext? = none
 
 pub fn toggle() { @muted.set(@is_on) }
 
+pub fn accompany(move: Move) {
+  match move {
+    :drop_coin(coin, _) => drop_coin(coin)
+    :show_me => wake()
+    :peek | :second_chance => {}
+  }
+}
+
+// The coin is heard as it lands.
+pub fn drop_coin(coin: Coin) {
+  wake()
+  clink(coin, delay: F64(landed_tick) * tick_ms / 1000.0)
+}
+
 // A browser allows sound only after a click or a key press, so each drop calls this, and so does
 // "Show me".
-pub fn wake() {
+fn wake() {
   if @audio is none and window.supports("AudioContext") { @audio = AudioContext() }
 }
 

@@ -46,7 +46,9 @@ pub view Summary(ending: Ending) {
         <button on.click={play.take_second_chance()}>"Second chance"</button>
       }
       // If this took the focus from an arrow, the next Enter could throw the game away.
-      <button autofocus={not play.is_browsing} on.click={start_over.request()}>"Try it again"</button>
+      <button autofocus={not play.is_browsing} on.click={start_over.request()}>
+        "Try it again"
+      </button>
       if ShiftNumber.of(@number + 1) is some(next) {
         <button class="primary" on.click={navigation.go_to(next)}>"On to shift {next}"</button>
       }
