@@ -2,7 +2,7 @@
 import browser
 import math { tau }
 
-pub const serif = "Rockwell, Georgia, 'DejaVu Serif', serif"
+const serif = "Rockwell, Georgia, 'DejaVu Serif', serif"
 
 pub fn oval(pen: CanvasRenderingContext2D, x: F64, y: F64, radius: F64, squash: F64 = 1.0) {
   pen.begin_path()

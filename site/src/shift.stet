@@ -7,7 +7,7 @@ import ./game { Game, customer_count }
 import ./shelf { Aim, Piece }
 
 pub const opening_reserve = 35
-pub const peeks_per_shift = 3
+const peeks_per_shift = 3
 pub const chances_per_shift = 3
 
 // No money is ever made, so the house brings enough to pay a bonus for every customer.
